@@ -1,0 +1,90 @@
+// How the stage manager casts an act. A cast is a list with a performer for each role, in order.
+import ./troupe { Level, Performer, Skill, Troupe }
+
+// A part in an act, for somebody who has at least `level` stars in `skill`.
+pub data Role { title: Text, skill: Skill, level: Level } where level >= 1
+
+// What it means for a cast to be complete, in the words of the rules.
+pub spec fn is_cast(cast: [Performer], roles: [Role], troupe: Troupe, absent: [Performer]) -> Bool {
+  cast.size == roles.size
+    and (every i in 0..cast.size { troupe.level(cast[i], roles[i].skill) >= roles[i].level })
+    and (every i in 0..cast.size { not absent.has(cast[i]) })
+    and every later in 0..cast.size {
+      every earlier in 0..later { cast[earlier] != cast[later] }
+    }
+}
+
+pub fn Role.candidates(self, troupe: Troupe, absent: [Performer]) -> List<Performer> {
+  claim every who: Performer {
+    result.has(who) == (troupe.level(who, @skill) >= @level and not absent.has(who))
+  }
+
+  Performer.all.filter(who => troupe.level(who, @skill) >= @level and not absent.has(who))
+}
+
+// Giving each role to the first person who fits can use up the only one who fits a later role, so
+// this lists every cast. Six people can't make more than 720.
+fn all_casts(roles: [Role], troupe: Troupe, absent: [Performer]) -> List<List<Performer>> {
+  claim every cast in result { is_cast(cast, roles, troupe, absent) }
+  claim every cast: List<Performer> {
+    if is_cast(cast, roles, troupe, absent) { result.has(cast) }
+  }
+
+  last = roles.last() else return [[]]
+  earlier_roles = roles[..roles.size - 1]
+  partial_casts = all_casts(earlier_roles, troupe, absent)
+  casts = partial_casts.flat_map(others => completions(others, last, troupe, absent))
+
+  // Any cast is a cast of the earlier roles, with one more performer on the end.
+  prove every cast: List<Performer> {
+    if is_cast(cast, roles, troupe, absent) { casts.has(cast) }
+  } by {
+    spec others = cast[..cast.size - 1]
+    prove is_cast(others, earlier_roles, troupe, absent)
+    prove partial_casts.has(others)
+    prove completions(others, last, troupe, absent).has(cast)
+  }
+
+  casts
+}
+
+// Lists each way to add somebody in one more role to a cast.
+fn completions(
+  others: [Performer],
+  role: Role,
+  troupe: Troupe,
+  absent: [Performer],
+) -> List<List<Performer>> {
+  role.candidates(troupe, absent).filter(who => not others.has(who)).map(who => others + [who])
+}
+
+// What a performer adds to the worth of a ticket in each role, in cents. The third star adds the
+// most, which is why specialists draw crowds.
+pub table flair(level: Level) -> Int {
+  0 or 1 => 0
+  2      => 8
+  else   => 25
+}
+
+pub fn star_power(cast: [Performer], roles: [Role], troupe: Troupe) -> Int {
+  var total = 0
+  for i, who in cast { total += flair(troupe.level(who, roles[i].skill)) }
+  total
+}
+
+// Returns the cast with the most star power, and of those the least tired. `strain` has a number
+// for each performer.
+pub fn best_cast(
+  roles: [Role],
+  troupe: Troupe,
+  absent: [Performer],
+  strain: [Int; 6],
+) -> List<Performer>? {
+  claim if result is some(cast) { is_cast(cast, roles, troupe, absent) }
+  claim if result is none {
+    every cast: List<Performer> { not is_cast(cast, roles, troupe, absent) }
+  }
+
+  all_casts(roles, troupe, absent)
+    .min_by(cast => (-star_power(cast, roles, troupe), cast.sum(who => strain[Int(who)])))
+}

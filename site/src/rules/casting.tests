@@ -1,0 +1,54 @@
+const fresh = [0; 6]
+
+fn role(skill: Skill, level: Level) -> Role { Role { title: "Part", skill, level } }
+
+test "the specialist gets the role, and the understudy steps in" {
+  roles = [role(:juggling, 1)]
+  expect best_cast(roles, Troupe(), [], fresh) == some([:kofi])
+  expect best_cast(roles, Troupe(), [:kofi], fresh) == some([:pip])
+  expect best_cast(roles, Troupe(), [:kofi, :pip], fresh) is none
+}
+
+test "the best juggler is passed over when only he can tumble" {
+  roles = [role(:juggling, 1), role(:tumbling, 1)]
+  expect best_cast(roles, Troupe(), [], fresh) == some([:kofi, :suki])
+  expect best_cast(roles, Troupe(), [:suki], fresh) == some([:pip, :kofi])
+}
+
+test "somebody with both skills still can't fill both roles" {
+  roles = [role(:juggling, 1), role(:tumbling, 1)]
+  expect best_cast(roles, Troupe(), [:suki, :pip], fresh) is none
+}
+
+test "one star isn't enough for a role that needs two" {
+  expect best_cast([role(:juggling, 2)], Troupe(), [:kofi], fresh) is none
+}
+
+test "of two equals, the less tired goes on" {
+  troupe = Troupe().supposing(:pip, :juggling, 2)
+  roles = [role(:juggling, 1)]
+  expect best_cast(roles, troupe, [], [0, 0, 5, 0, 4, 0]) == some([:kofi])
+  expect best_cast(roles, troupe, [], [0, 0, 4, 0, 5, 0]) == some([:pip])
+}
+
+test "no cast of three has more star power than the one that's chosen" (
+  troupe: Troupe,
+  roles: [Role; 3],
+  absent: Performer,
+) {
+  var best: Int? = none
+  for a in Performer.all {
+    for b in Performer.all {
+      for c in Performer.all {
+        if a == b or b == c or a == c or [a, b, c].has(absent) { continue }
+        levels = List.filled_by(3, i => troupe.level([a, b, c][i], roles[i].skill))
+        if levels[0] < roles[0].level or levels[1] < roles[1].level { continue }
+        if levels[2] < roles[2].level { continue }
+        best = max(best else 0, levels.sum(level => flair(level)))
+      }
+    }
+  }
+
+  chosen = best_cast(roles, troupe, [absent], fresh)
+  expect chosen.map(cast => star_power(cast, roles, troupe)) == best
+}
