@@ -4,6 +4,12 @@ import ./troupe { Level, Performer, Skill, Troupe }
 // A part in an act, for somebody who has at least `level` stars in `skill`.
 pub data Role { title: Text, skill: Skill, level: Level } where level >= 1
 
+// How tired somebody is, as the chance in a hundred that they wake up needing a night off.
+pub type Strain = Int where 0 <= it <= 100
+
+// A strain for each performer.
+pub type Strains = [Strain; 6]
+
 // What it means for a cast to be complete, in the words of the rules.
 pub spec fn is_cast(cast: [Performer], roles: [Role], troupe: Troupe, absent: [Performer]) -> Bool {
   cast.size == roles.size
@@ -72,13 +78,12 @@ pub fn star_power(cast: [Performer], roles: [Role], troupe: Troupe) -> Int {
   total
 }
 
-// Returns the cast with the most star power, and of those the least tired. `strain` has a number
-// for each performer.
+// Returns the cast with the most star power, and of those the least tired.
 pub fn best_cast(
   roles: [Role],
   troupe: Troupe,
   absent: [Performer],
-  strain: [Int; 6],
+  strains: Strains,
 ) -> List<Performer>? {
   claim if result is some(cast) { is_cast(cast, roles, troupe, absent) }
   claim if result is none {
@@ -86,5 +91,5 @@ pub fn best_cast(
   }
 
   all_casts(roles, troupe, absent)
-    .min_by(cast => (-star_power(cast, roles, troupe), cast.sum(who => strain[Int(who)])))
+    .min_by(cast => (-star_power(cast, roles, troupe), cast.sum(who => strains[Int(who)])))
 }

@@ -1,4 +1,4 @@
-const fresh = [0; 6]
+const fresh: Strains = [0; 6]
 
 fn role(skill: Skill, level: Level) -> Role { Role { title: "Part", skill, level } }
 

@@ -1,0 +1,136 @@
+// One night's performance: who goes on, who comes to watch, and what they get back.
+import ./acts { Act, roles_of }
+import ./bill { Bill, Price, bill_size }
+import ./casting { Strains, best_cast, is_cast, star_power }
+import ./route { Turnout }
+import ./troupe { Performer, Skill, Troupe }
+
+pub const seats = 600
+pub const top_fame = 100
+
+pub type Crowd = Int where 0 <= it <= seats
+
+// Fame is the percentage by which word of mouth swells a town's turnout.
+pub type Fame = Int where 0 <= it <= top_fame
+
+// All that decides a night's show, apart from the troupe and the bill.
+pub data Evening {
+  turnout: Turnout,
+  taste: Skill,
+  fame: Fame,
+  absent: List<Performer>,
+  strains: Strains,
+}
+
+// An act as it's given on one night. It has no cast if it's canceled.
+pub data Turn { act: Act, share: Size, cast: List<Performer>? }
+
+pub fn Turn.is_canceled(self) -> Bool { @cast is none }
+
+// `worth` is the price that the town thinks fair for a ticket.
+pub type Show {
+  pub readonly turns: List<Turn>,
+  pub readonly price: Price,
+  pub readonly worth: Int,
+  pub readonly crowd: Crowd,
+}
+  claim @turns.size == bill_size
+  claim @turns.sum(turn => turn.share) == @price
+
+pub fn Show.new(troupe: Troupe, bill: Bill, evening: Evening) -> Show {
+  claim result.price == bill.price
+  claim every slot in 0..bill_size {
+    result.turns[slot].act == bill.acts[slot] and result.turns[slot].share == bill.shares()[slot]
+  }
+
+  // Nobody fills two roles in an act, lacks the skill, or works on their night off.
+  claim every turn in result.turns {
+    if turn.cast is some(cast) { is_cast(cast, roles_of(turn.act), troupe, evening.absent) }
+  }
+
+  // An act is canceled only if no complete cast can be made.
+  claim every turn in result.turns {
+    if turn.cast is none {
+      every cast: List<Performer> {
+        not is_cast(cast, roles_of(turn.act), troupe, evening.absent)
+      }
+    }
+  }
+
+  var turns = List<Turn>()
+  for slot, share in bill.shares() {
+    act = bill.acts[slot]
+    cast = best_cast(roles_of(act), troupe, evening.absent, evening.strains)
+    turns.push(Turn { act, share, cast })
+  }
+
+  worth = poster_appeal(bill, evening.taste) + turns.sum(turn => turn.star_power(troupe))
+  Show {
+    turns,
+    price: bill.price,
+    worth,
+    crowd: crowd_for(bill.price, worth, evening.turnout, evening.fame),
+  }
+}
+
+pub fn Turn.star_power(self, troupe: Troupe) -> Int {
+  cast = @cast else return 0
+  star_power(cast, roles_of(@act), troupe)
+}
+
+// People come for what's on the poster, so an act counts here even if it's then canceled. One
+// that's to the region's taste counts half as much again.
+fn poster_appeal(bill: Bill, taste: Skill) -> Int {
+  var appeal = 0
+  for slot, act in bill.acts {
+    billing = bill.billing(slot)
+    appeal += if act.lead_skill() == taste { billing * 3 / 2 } else { billing }
+  }
+
+  appeal
+}
+
+// At a fair price the usual number come. Twice as many would come for nothing, and nobody for
+// double.
+pub fn crowd_for(price: Price, worth: Int, turnout: Turnout, fame: Fame) -> Crowd {
+  require worth > 0
+
+  (turnout * (100 + fame) * (2 * worth - price) / (100 * worth)).clamp(0, seats)
+}
+
+pub fn Show.canceled(self) -> Int { @turns.count(turn => turn.is_canceled()) }
+
+// What the holder of one ticket gets back.
+pub fn Show.refund_each(self) -> Int {
+  claim result == @turns.filter(turn => turn.cast is none).sum(turn => turn.share)
+
+  // Nobody is paid to come, or pays for an act that they didn't see.
+  claim 0 <= result <= @price
+  claim @price - result == @turns.filter(turn => turn.cast is not none).sum(turn => turn.share)
+
+  var refund = 0
+  for turn in @turns {
+    if turn.is_canceled() { refund += turn.share }
+  }
+
+  refund
+}
+
+pub fn Show.sales(self) -> Int { @crowd * @price }
+pub fn Show.refunds(self) -> Int { @crowd * @refund_each() }
+
+// What the circus keeps.
+pub fn Show.takings(self) -> Int {
+  claim result >= 0
+
+  @sales() - @refunds()
+}
+
+// Every 60 people who come add a point of fame, and every canceled act takes one away.
+pub fn Show.fame_after(self, before: Fame) -> Fame {
+  (before + @crowd / 60 - @canceled()).clamp(0, top_fame)
+}
+
+pub fn Show.roles_played(self, who: Performer) -> Int {
+  @turns.count(turn => turn.cast is some(cast) and cast.has(who))
+}

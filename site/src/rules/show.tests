@@ -1,0 +1,59 @@
+// At $3.90, each of the first bill's shares is the act's billing.
+fn first_show(absent: List<Performer>, taste: Skill = :magic) -> Show {
+  var bill = Bill()
+  bill.price = 3_90
+  Show(Troupe(), bill, Evening { turnout: 100, taste, fame: 0, absent, strains: [0; 6] })
+}
+
+fn canceled_acts(show: Show) -> List<Act> {
+  show.turns.filter(turn => turn.is_canceled()).map(turn => turn.act)
+}
+
+test "a full company gives every act, and refunds nothing" {
+  show = first_show([])
+
+  // The poster has 390, the taste for magic adds 12, and 17 roles have two-star performers.
+  expect show.worth == 390 + 12 + 17 * 8
+  expect show.crowd == 127
+  expect (show.canceled(), show.refunds(), show.takings()) == (0, 0, 495_30)
+}
+
+test "without the only strongman, four acts are refunded" {
+  show = first_show([:bruno])
+  expect canceled_acts(show) == [:barbell, :pies, :tug, :lift]
+  expect show.refund_each() == 20 + 28 + 36 + 80
+  expect show.crowd == 119
+  expect (show.sales(), show.refunds(), show.takings()) == (464_10, 195_16, 268_94)
+}
+
+test "an understudy saves an act, but draws fewer people" {
+  show = first_show([:mabel])
+  expect show.canceled() == 0 and show.turns[6].cast == some([:suki])
+  expect show.worth == first_show([]).worth - 8
+}
+
+test "with everybody off, the whole ticket is refunded" {
+  show = first_show(Performer.all)
+  expect show.canceled() == 12 and show.refund_each() == 3_90 and show.takings() == 0
+}
+
+test "a region pays more for the acts that it likes" {
+  // The cartwheels and the hoop are led by tumblers, and only the rabbit by a magician.
+  expect first_show([], taste: :tumbling).worth - first_show([]).worth == (42 + 36 - 24) / 2
+}
+
+test "the crowd follows the price and fame, up to the size of the tent" {
+  expect crowd_for(5_00, 5_00, 100, 0) == 100
+  expect crowd_for(2_50, 5_00, 100, 0) == 150
+  expect crowd_for(10_00, 5_00, 100, 0) == 0
+  expect crowd_for(50_00, 5_00, 100, 0) == 0
+  expect crowd_for(5_00, 5_00, 100, 40) == 140
+  expect crowd_for(1_00, 20_00, 270, 100) == seats
+}
+
+test "crowds make fame, and canceled acts lose it" {
+  expect first_show([]).fame_after(10) == 12
+  expect first_show([:bruno]).fame_after(10) == 7
+  expect first_show([:bruno]).fame_after(1) == 0
+  expect first_show([]).fame_after(99) == 100
+}
