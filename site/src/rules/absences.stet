@@ -1,0 +1,48 @@
+// Who is off tonight, and why.
+import random
+import ./casting { Strains }
+import ./show { Show }
+import ./troupe { Performer }
+
+// Only `rest` is the player's choice.
+pub table Reason | words: Str {
+  rest           | "is resting"
+  wrist          | "has a sore wrist"
+  ankle          | "has turned an ankle"
+  cold           | "has a streaming cold"
+  back           | "has a stiff back"
+  goat           | "was butted by the goat"
+}
+
+pub data Absence { who: Performer, reason: Reason }
+
+const rested_strain = 4
+const strain_per_role = 2
+const most_unwell = 2
+const ailments: List<Reason> = [:wrist, :wrist, :ankle, :cold, :back, :goat]
+
+pub const rested: Strains = [rested_strain; 6]
+
+// Every role adds strain, and a night off takes it all away.
+pub fn strains_after(before: Strains, show: Show, absent: [Performer]) -> Strains {
+  var strains = rested
+  for who in Performer.all {
+    if absent.has(who) { continue }
+    strains[Int(who)] = min(before[Int(who)] + strain_per_role * show.roles_played(who), 100)
+  }
+
+  strains
+}
+
+// The luck of each morning is fixed by the seed, so reloading the page cures nobody.
+pub fn unwell(seed: u32, night: Int, strains: Strains) -> List<Absence> {
+  var luck = random.stream(seed, night), absences = List<Absence>()
+  for who in Performer.all {
+    reason = ailments[luck.below(ailments.size)]
+    if luck.below(100) < strains[Int(who)] { absences.push(Absence { who, reason }) }
+  }
+
+  luck.shuffle(edit absences)
+  absences.truncate(most_unwell)
+  absences
+}

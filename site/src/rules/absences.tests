@@ -1,0 +1,21 @@
+import ./bill { Bill }
+import ./show { Evening }
+import ./troupe { Troupe }
+
+test "roles add strain, and a night off clears it" {
+  before: Strains = [10, 30, 10, 99, 10, 10]
+  evening = Evening { turnout: 100, taste: :magic, fame: 0, absent: [:bruno], strains: before }
+  show = Show(Troupe(), Bill(), evening)
+  expect strains_after(before, show, [:bruno]) == [12, 4, 14, 100, 18, 14]
+}
+
+test "strain is the chance of waking up unwell" {
+  mornings = List.filled_by(2000, night => unwell(7, night, [0, 30, 0, 0, 0, 0]))
+  expect mornings.all(absences => absences.all(it => it.who == :bruno and it.reason != :rest))
+  expect 550 < mornings.count(absences => absences.size == 1) < 650
+}
+
+test "no more than two are ever unwell at once" (seed: u32) {
+  absences = unwell(seed, 0, [100; 6])
+  expect absences.size == 2 and absences[0].who != absences[1].who
+}

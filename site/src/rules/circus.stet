@@ -1,0 +1,206 @@
+// A whole game. Lessons, apparatus and the bill are settled in winter quarters, and then hold for a
+// tour. Amounts are in cents.
+import json { Json }
+import ./absences { Absence, rested, strains_after, unwell }
+import ./acts { Act, Apparatus, roles_of }
+import ./bill { Bill, Price, Slot }
+import ./casting { Strains, best_cast }
+import ./lessons { fee, lessons_per_winter }
+import ./route { Region, Town, nights_per_tour, towns_of }
+import ./show { Evening, Fame, Show }
+import ./troupe { Level, Performer, Skill, Troupe }
+
+pub const first_cash = 700_00
+
+pub type Refusal =
+  | not_in_winter
+  | not_on_tour
+  | too_dear
+  | no_time
+  | mastered
+  | already_have
+  | no_apparatus
+  | no_cast
+  | unwell
+
+// A tour as it has been played so far. Its shows are worked out again from this when they're
+// needed.
+pub data Tour { region: Region, troupe: Troupe, bill: Bill, evenings: List<Evening> }
+  where evenings.size <= nights_per_tour
+
+pub fn Tour.shows(self) -> List<Show> { @evenings.map(evening => Show(@troupe, @bill, evening)) }
+
+pub type Circus {
+  seed: u32,
+  pub readonly cash: Size,
+  pub readonly fame: Fame,
+  pub readonly troupe: Troupe,
+  pub readonly owned: List<Apparatus>,
+  pub readonly bill: Bill,
+  pub readonly tours: List<Tour>,
+  pub readonly strains: Strains,
+  pub readonly absences: List<Absence>,
+  pupils: List<Performer>,  // There's one for each lesson that's been taken this winter.
+}
+  // Nothing is on the bill without its apparatus.
+  // allow(slow-guard): there are twelve acts, and ten pieces of apparatus.
+  claim every act in @bill.acts { @owned.has(act.apparatus) }
+
+pub Circus is Json
+
+pub fn Circus.new(seed: u32) -> Circus {
+  Circus {
+    seed,
+    cash: first_cash,
+    fame: 0,
+    troupe: Troupe(),
+    owned: [:trunk],
+    bill: Bill(),
+    tours: [],
+    strains: rested,
+    absences: [],
+    pupils: [],
+  }
+}
+
+// `night` counts from 0.
+pub type Season = winter(Region) | touring(region: Region, night: Int) | retired
+
+pub fn Circus.season(self) -> Season {
+  if @tours.last() is some(tour) and tour.evenings.size < nights_per_tour {
+    return :touring(tour.region, tour.evenings.size)
+  }
+
+  :winter(Region.all.get(@tours.size) else return :retired)
+}
+
+pub fn Circus.is_winter(self) -> Bool { @season() is :winter(_) }
+
+fn refuse_if(refusal: Refusal?) {
+  if refusal is some(reason) { fail reason }
+}
+
+pub fn Circus.lessons_left(self, who: Performer) -> Int {
+  lessons_per_winter - @pupils.count(pupil => pupil == who)
+}
+
+pub fn Circus.why_not_teach(self, who: Performer, skill: Skill) -> Refusal? {
+  level = Level.of(@troupe.level(who, skill) + 1) else return :mastered
+  if not @is_winter() { return :not_in_winter }
+  if @lessons_left(who) <= 0 { return :no_time }
+  if @cash < fee(who, skill, level) { return :too_dear }
+  none
+}
+
+pub fn Circus.teach(edit self, who: Performer, skill: Skill) {
+  claim if fails { identical(self, old self) }
+  claim if succeeds {
+    @troupe.level(who, skill) == old @troupe.level(who, skill) + 1
+      and @cash == old @cash - fee(who, skill, @troupe.level(who, skill))
+  }
+
+  refuse_if(@why_not_teach(who, skill))
+  level = @troupe.level(who, skill) + 1
+  @troupe.set_level(who, skill, level)
+  @cash -= fee(who, skill, level)
+  @pupils.push(who)
+}
+
+pub fn Circus.why_not_buy(self, apparatus: Apparatus) -> Refusal? {
+  if @owned.has(apparatus) { return :already_have }
+  if not @is_winter() { return :not_in_winter }
+  if @cash < apparatus.price { return :too_dear }
+  none
+}
+
+pub fn Circus.buy(edit self, apparatus: Apparatus) {
+  claim if fails { identical(self, old self) }
+  claim if succeeds {
+    @owned == old @owned + [apparatus] and @cash == old @cash - apparatus.price
+  }
+
+  refuse_if(@why_not_buy(apparatus))
+  @owned.push(apparatus)
+  @cash -= apparatus.price
+}
+
+// The poster may only promise what the full company could give.
+pub fn Circus.why_not_bill(self, act: Act) -> Refusal? {
+  if @bill.acts.has(act) { return :already_have }
+  if not @owned.has(act.apparatus) { return :no_apparatus }
+  if best_cast(roles_of(act), @troupe, [], rested) is none { return :no_cast }
+  if not @is_winter() { return :not_in_winter }
+  none
+}
+
+pub fn Circus.put_on_bill(edit self, slot: Slot, act: Act) {
+  refuse_if(@why_not_bill(act))
+  _ = @bill.replace(slot, act)
+}
+
+pub fn Circus.move_act(edit self, from: Slot, to: Slot) {
+  if not @is_winter() { fail Refusal.not_in_winter }
+  @bill.move(from, to)
+}
+
+pub fn Circus.set_price(edit self, price: Price) {
+  if not @is_winter() { fail Refusal.not_in_winter }
+  @bill.price = price
+}
+
+pub fn Circus.set_out(edit self) {
+  :winter(region) = @season() else fail Refusal.not_in_winter
+  @tours.push(Tour { region, troupe: @troupe, bill: @bill, evenings: [] })
+  @pupils.clear()
+  @wake_up()
+}
+
+fn Circus.wake_up(edit self) {
+  @absences = unwell(@seed, @tours.sum(tour => tour.evenings.size), @strains)
+}
+
+pub fn Circus.absent(self) -> List<Performer> { @absences.map(absence => absence.who) }
+
+// Gives somebody tonight off, or calls them back. Nobody who's unwell can be called back.
+pub fn Circus.set_resting(edit self, who: Performer, is_resting: Bool) {
+  if @season() is not :touring(_, _) { fail Refusal.not_on_tour }
+  if @absences.any(it => it.who == who and it.reason != :rest) { fail Refusal.unwell }
+  @absences.retain(it => it.who != who)
+  if is_resting { @absences.push(Absence { who, reason: :rest }) }
+}
+
+// An evening in a town of the region, with the circus's fame and strains as they are now.
+pub fn Circus.evening_in(self, region: Region, town: Town, absent: [Performer]) -> Evening {
+  Evening { turnout: town.turnout, taste: region.taste, fame: @fame, absent, strains: @strains }
+}
+
+pub fn Circus.tonight(self) -> Evening? {
+  :touring(region, night) = @season() else return none
+  @evening_in(region, towns_of(region)[night], @absent())
+}
+
+// Gives tonight's show, banks its takings, and moves on to the next morning.
+pub fn Circus.perform(edit self) -> Show {
+  claim if fails { identical(self, old self) }
+  claim if succeeds {
+    (old self).tonight() is some(evening) and result == Show(@troupe, @bill, evening)
+  }
+
+  claim if succeeds {
+    @cash == old @cash + result.crowd * (@bill.price - result.refund_each())
+  }
+
+  evening = @tonight() else fail Refusal.not_on_tour
+  show = Show(@troupe, @bill, evening)
+  @cash += show.takings()
+  @fame = show.fame_after(@fame)
+  @strains = strains_after(@strains, show, evening.absent)
+  @tours[@tours.size - 1].evenings.push(evening)
+  if @season() is :touring(_, _) { @wake_up() } else { @go_home() }
+  show
+}
+
+fn Circus.go_home(edit self) {
+  @strains = rested
+  @absences = []
+}

@@ -1,0 +1,114 @@
+test "a lesson costs its fee, and a third less in a performer's gift" {
+  var circus = Circus(1)
+  circus.teach(:kofi, :strength)
+  circus.teach(:kofi, :strength)
+  expect circus.troupe.level(:kofi, :strength) == 2 and circus.cash == 100_00
+  expect circus.teach(:mabel, :magic) fails Refusal.too_dear
+  expect fee(:mabel, :aerial, 3) == 800_00 and fee(:suki, :aerial, 3) == 1_200_00
+}
+
+test "there's time for two lessons each in a winter" {
+  var circus = Circus(1)
+  circus.teach(:pip, :magic)
+  circus.teach(:pip, :aerial)
+  expect circus.teach(:pip, :balance) fails Refusal.no_time
+  circus.set_out()
+  for _ in 0..6 { _ = circus.perform() }
+  expect circus.season() == :winter(:coast) and circus.lessons_left(:pip) == 2
+}
+
+test "an act can't be billed without its apparatus, or without a cast" {
+  var circus = Circus(1)
+  expect circus.put_on_bill(1, :passing) fails Refusal.no_apparatus
+  expect circus.put_on_bill(1, :pyramid) fails Refusal.no_cast
+  circus.buy(:clubs)
+  expect circus.buy(:clubs) fails Refusal.already_have
+  circus.put_on_bill(1, :passing)
+  expect circus.bill.acts[1] == :passing and circus.cash == 500_00
+}
+
+test "what's advertised can't change during a tour" {
+  var circus = Circus(1)
+  circus.buy(:clubs)
+  circus.set_out()
+  expect circus.set_price(9_00) fails Refusal.not_in_winter
+  expect circus.move_act(0, 1) fails Refusal.not_in_winter
+  expect circus.put_on_bill(1, :passing) fails Refusal.not_in_winter
+  expect circus.teach(:pip, :magic) fails Refusal.not_in_winter
+  expect circus.buy(:unicycles) fails Refusal.not_in_winter
+  expect circus.set_out() fails Refusal.not_in_winter
+}
+
+test "somebody who's resting can be called back, but not somebody who's unwell" {
+  var circus = Circus(1)
+  circus.set_out()
+  circus.absences = [Absence { who: :bruno, reason: :wrist }]
+  circus.set_resting(:pip, true)
+  circus.set_resting(:pip, true)
+  expect circus.absent() == [:bruno, :pip]
+  circus.set_resting(:pip, false)
+  expect circus.set_resting(:bruno, false) fails Refusal.unwell
+  expect circus.absent() == [:bruno]
+}
+
+test "the circus retires after five tours" {
+  var circus = Circus(1)
+  for _ in 0..5 {
+    circus.set_out()
+    for _ in 0..6 { _ = circus.perform() }
+  }
+
+  expect circus.season() == :retired
+  expect circus.perform() fails Refusal.not_on_tour
+  expect circus.set_out() fails Refusal.not_in_winter
+}
+
+type Move =
+  | teach(Performer, Skill)
+  | buy(Apparatus)
+  | bill(Slot, Act)
+  | move(Slot, Slot)
+  | price(Price)
+  | rest(Performer)
+  | set_out
+  | perform
+  | finish_tour
+
+fn make(edit circus: Circus, move: Move) {
+  match move {
+    :teach(who, skill) => circus.teach(who, skill)
+    :buy(apparatus) => circus.buy(apparatus)
+    :bill(slot, act) => circus.put_on_bill(slot, act)
+    :move(from, to) => circus.move_act(from, to)
+    :price(price) => circus.set_price(price)
+    :rest(who) => circus.set_resting(who, true)
+    :set_out => circus.set_out()
+    :perform => _ = circus.perform()
+    :finish_tour => while circus.tonight() is not none { _ = circus.perform() }
+  }
+}
+
+fn spent(circus: Circus) -> Int {
+  var total = circus.owned.sum(apparatus => apparatus.price)
+  for who in Performer.all {
+    for skill in Skill.all {
+      for level in who.first_level(skill)..circus.troupe.level(who, skill) {
+        total += fee(who, skill, level + 1)
+      }
+    }
+  }
+
+  total
+}
+
+test "whatever is done, the recorded shows account for every cent" (seed: u32, moves: List<Move>) {
+  var circus = Circus(seed)
+  for move in moves {
+    before = circus
+    make(edit circus, move) catch _ { expect circus == before }
+  }
+
+  takings = circus.tours.flat_map(tour => tour.shows()).sum(show => show.takings())
+  expect circus.cash == first_cash + takings - spent(circus)
+  expect json.try_decode<Circus>(json.encode(circus)) == circus
+}
