@@ -10,10 +10,10 @@ pub table Apparatus | label: Str         | price: Int {
   silks             | "Aerial silks"     | 800_00
   cabinet           | "Sawing cabinet"   | 1_200_00
   teeterboard       | "Teeterboard"      | 1_800_00
-  wire              | "High wire"        | 2_800_00
-  trapeze           | "Trapeze rig"      | 4_200_00
-  cannon            | "Cannon"           | 5_500_00
-  ring              | "Giant steel ring" | 9_000_00
+  wire              | "High wire"        | 2_400_00
+  trapeze           | "Trapeze rig"      | 3_400_00
+  cannon            | "Cannon"           | 4_500_00
+  ring              | "Giant steel ring" | 6_500_00
 }
 
 // An act's draw is how many cents it adds to the worth of a ticket.

@@ -126,9 +126,9 @@ pub fn Show.takings(self) -> Int {
   @sales() - @refunds()
 }
 
-// Every 60 people who come add a point of fame, and every canceled act takes one away.
+// Every 30 people who come add a point of fame, and every canceled act takes one away.
 pub fn Show.fame_after(self, before: Fame) -> Fame {
-  (before + @crowd / 60 - @canceled()).clamp(0, top_fame)
+  (before + @crowd / 30 - @canceled()).clamp(0, top_fame)
 }
 
 pub fn Show.roles_played(self, who: Performer) -> Int {

@@ -52,8 +52,8 @@ test "the crowd follows the price and fame, up to the size of the tent" {
 }
 
 test "crowds make fame, and canceled acts lose it" {
-  expect first_show([]).fame_after(10) == 12
-  expect first_show([:bruno]).fame_after(10) == 7
-  expect first_show([:bruno]).fame_after(1) == 0
+  expect first_show([]).fame_after(10) == 14
+  expect first_show([:bruno]).fame_after(10) == 9
+  expect first_show([:bruno]).fame_after(0) == 0
   expect first_show([]).fame_after(99) == 100
 }
