@@ -3,6 +3,7 @@
 
 .slide { animation-name: slide }
 .steady { animation-timing-function: linear }
+.one-way { animation-direction: normal }
 .rock { animation-name: rock }
 .spin { animation-name: spin; animation-timing-function: linear; animation-direction: normal }
 .rise { animation-name: rise; animation-timing-function: cubic-bezier(0.33, 0.67, 0.67, 1) }

@@ -43,7 +43,7 @@ pub view Spin(x: Int = 0, y: Int = 0, seconds: F64 = 1.0, children: view()) {
   </g>
 }
 
-// Flies in an arc from `dx` on the left to `dx` on the right, and back again.
+// Flies in an arc from `dx` on the left to `dx` on the right, and back again unless it's one-way.
 pub view Toss(
   x: Int = 0,
   y: Int = 0,
@@ -51,11 +51,13 @@ pub view Toss(
   height: Int,
   seconds: F64 = 0.8,
   phase: F64 = 0.0,
+  is_one_way: Bool = false,
   children: view(),
 ) {
   <g transform="translate({x} {y})">
     <g
       class="slide steady"
+      class.one-way={is_one_way}
       style.--dx="{dx}px"
       style.--dy="0px"
       style.animation-duration="{seconds}s"

@@ -1,6 +1,9 @@
 // Draws an act in the ring.
 import ../rules/acts { Act }
 import ../rules/troupe { Performer }
+import ./big_acts
+import ./paints { cream, gold, ink, red, wood }
+import ./motion { Rock }
 import ./small_acts
 
 // Any role that `cast` leaves out is drawn as a silhouette.
@@ -20,6 +23,59 @@ pub view Scene(act: Act, cast: [Performer]) {
     :lift => <small_acts.Lift cast={cast}/>
     :pyramid => <small_acts.Pyramid cast={cast}/>
     :sleeper => <small_acts.Sleeper cast={cast}/>
-    else => {}
+    :passing => <big_acts.Passing cast={cast}/>
+    :storm => <big_acts.Storm cast={cast}/>
+    :waltz => <big_acts.Waltz cast={cast}/>
+    :chase => <big_acts.Chase cast={cast}/>
+    :silks => <big_acts.Silks cast={cast}/>
+    :sawing => <big_acts.Sawing cast={cast}/>
+    :teeterboard => <big_acts.Teeterboard cast={cast}/>
+    :wire => <big_acts.Wire cast={cast}/>
+    :trapeze => <big_acts.Trapeze cast={cast}/>
+    :cannon => <big_acts.Cannon cast={cast}/>
+    :ring => <big_acts.Ring cast={cast}/>
   }
+}
+
+// When an act is canceled, the goat has the ring to itself.
+pub view Apology() {
+  <g transform="translate(-75 0) rotate(-3)">
+    <path d="M0 0V-70" stroke={wood} stroke-width="7"/>
+    <rect
+      x="-80"
+      y="-135"
+      width="160"
+      height="68"
+      rx="4"
+      fill={cream}
+      stroke={red}
+      stroke-width="4"
+    />
+    <text y="-103" text-anchor="middle" font-size="22" font-weight="bold" fill={red}>
+      "CANCELED"
+    </text>
+    <text y="-82" text-anchor="middle" font-size="12" fill={ink}>"Refunds at the door"</text>
+  </g>
+  <g transform="translate(85 0)">
+    <path
+      d="M-18-30V-2M-8-30V0M22-30V-2M32-30V0M36-50L46-62"
+      stroke="white"
+      stroke-width="6"
+      stroke-linecap="round"
+    />
+    <rect x="-26" y="-58" width="66" height="34" rx="16" fill="white"/>
+    <path d="M-6-58H24V-38Q9-30-6-38Z" fill={red} stroke={gold} stroke-width="2"/>
+    <Rock x={-20} y={-48} degrees={7} seconds={0.35}>
+      <path
+        d="M-8-28Q-4-46 10-42"
+        fill="none"
+        stroke={gold}
+        stroke-width="4"
+        stroke-linecap="round"
+      />
+      <path d="M8 0L0-22L10-26L-4-30Q-18-32-32-16Q-34-8-26-7L-23 5L-18-8L-6 8Z" fill="white"/>
+      <circle cx="-15" cy="-21" r="1.8" fill={ink}/>
+      <path d="M-30-11l-18 2 2 10 18-6Z" fill={gold}/>
+    </Rock>
+  </g>
 }

@@ -42,7 +42,7 @@ pub view Pies(cast: [Performer]) {
   <Rock x={100} degrees={8} seconds={0.4}>
     <Figure who={cast.get(1)} arms={:cheer} legs={:stork}/>
   </Rock>
-  <Toss x={10} y={-102} dx={72} height={45} phase={0.5}>
+  <Toss x={10} y={-102} dx={72} height={45} phase={0.5} is_one_way>
     <path d="M-16-2Q-12-14 0-15Q12-14 16-2Z" fill={cream}/>
     <path d="M-19-2H19L13 7H-13Z" fill={gold}/>
     <circle cy="-16" r="3.5" fill={red}/>
