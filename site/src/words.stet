@@ -1,0 +1,34 @@
+// How figures and findings are put into words.
+import ./rules/casting { Role }
+import ./rules/cover { Shortage }
+import ./rules/troupe { Performer }
+
+// To the cent, as in "$1,250.00".
+pub fn money(cents: Int) -> Text {
+  sign = if cents < 0 { "−" } else { "" }
+  "{sign}${(cents.abs() / 100).with_commas()}.{(cents.abs() % 100).zero_pad(2)}"
+}
+
+// Leaves off the cents if there are none, as in "$1,250".
+pub fn price_tag(cents: Int) -> Text {
+  text = money(cents)
+  text.strip_suffix(".00") else text
+}
+
+pub fn stars(level: Int) -> Text { "★".repeat(level) }
+
+// As in "Mabel, Pip and Suki".
+pub fn listed(items: [Text]) -> Text {
+  last = items.last() else return ""
+  if items.size == 1 { last } else { "{items[..items.size - 1].join(", ")} and {last}" }
+}
+
+pub fn names(people: [Performer]) -> Text { listed(people.map(who => Text(who.label))) }
+
+pub fn requirement(role: Role) -> Text { "{role.skill.label} {stars(role.level)}" }
+
+pub fn explain(shortage: Shortage) -> Text {
+  needs = listed(shortage.roles.map(requirement))
+  if shortage.people.is_empty() { return "Nobody here has {needs}." }
+  "It takes {shortage.roles.size} people for {needs}, and only {names(shortage.people)} could go on."
+}
