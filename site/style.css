@@ -2,6 +2,22 @@
 
 @palette { color: #b3272d; gray: warm }
 
+:root {
+  --font-heading: Superclarendon, Rockwell, "Bookman Old Style", Georgia, "DejaVu Serif", serif;
+  --paper: #f7ecd4;
+  --sheet: #fffaee;
+  --rule: #d9c49b;
+  --faint: #6f5f4e;
+  --red: #b3272d;
+  --green: #1c7050;
+  --gold: #f3c04d;
+  --night: #1c1631;
+}
+
+body, .page { min-height: 100dvh; background: var(--paper) }
+h1, h2, h3 { font-family: var(--font-heading); font-weight: 700 }
+main { max-width: 80rem; margin: 0 auto; padding: 0.75rem 1rem }
+
 /* Each performer's colors. */
 .mabel { --costume: #e8609a; --trim: #ffe08a; --tights: #ffd9e6; --skin: #fbd2b4; --hair: #b8431f }
 .bruno { --costume: #e0483c; --trim: #fff3d9; --tights: #efb48c; --skin: #efb48c; --hair: #33211c }
@@ -10,5 +26,3 @@
 .kofi { --costume: #2fae7a; --trim: #fff3d9; --tights: #f0dfb4; --skin: #9a6039; --hair: #211612 }
 .suki { --costume: #3f9be8; --trim: #ffe08a; --tights: #d3ecff; --skin: #f6cfa4; --hair: #39304a }
 .nobody { --costume: #8d85ab; --tights: #8d85ab; --skin: #8d85ab }
-
-.gallery { display: grid; grid-template-columns: repeat(4, 1fr); gap: 4px }

@@ -29,8 +29,8 @@ pub view Tent(label: Str, crowd: Int, children: view()) {
 }
 
 view Canvas() {
-  <rect x="-300" y="-275" width="600" height="325" fill="#1c1631"/>
-  for stripe in -7..7 {
+  <rect x="-600" y="-275" width="1200" height="325" fill="#1c1631"/>
+  for stripe in -16..16 {
     fill: Literal = if stripe % 2 == 0 { "#43203f" } else { "#2b1d3f" }
     <path d="M0-400L{stripe * 64}-135q32 22 64 0Z" fill={fill}/>
   }
@@ -53,12 +53,12 @@ view Stands(crowd: Int) {
         </g>
       }
     }
-    <rect x="-300" y={y + 10} width="600" height="5" fill="#332a52"/>
+    <rect x="-600" y={y + 10} width="1200" height="5" fill="#332a52"/>
   }
 }
 
 view Lights() {
-  for swag in -2..2 {
+  for swag in -4..4 {
     <g transform="translate({swag * 150} -277)">
       <path d="M0 0Q75 36 150 0" fill="none" stroke="#6b5a70"/>
       for bulb in 1..6 {

@@ -174,6 +174,12 @@ pub fn Circus.evening_in(self, region: Region, town: Town, absent: [Performer]) 
   Evening { turnout: town.turnout, taste: region.taste, fame: @fame, absent, strains: @strains }
 }
 
+// The coming tour's opening night, as it would be without these people.
+pub fn Circus.rehearsal(self, absent: [Performer]) -> Evening {
+  region = Region.all.get(@tours.size) else :capital
+  @evening_in(region, towns_of(region)[0], absent)
+}
+
 pub fn Circus.tonight(self) -> Evening? {
   :touring(region, night) = @season() else return none
   @evening_in(region, towns_of(region)[night], @absent())

@@ -100,6 +100,24 @@ pub fn crowd_for(price: Price, worth: Int, turnout: Turnout, fame: Fame) -> Crow
 
 pub fn Show.canceled(self) -> Int { @turns.count(turn => turn.is_canceled()) }
 
+// How many acts go on with another cast than they have in the usual show.
+pub fn Show.recast(self, usual: Show) -> Int {
+  var count = 0
+  for slot, turn in @turns {
+    if not turn.is_canceled() and turn != usual.turns[slot] { count += 1 }
+  }
+
+  count
+}
+
+pub fn Show.first_change(self, usual: Show) -> Int? {
+  for slot, turn in @turns {
+    if turn != usual.turns[slot] { return slot }
+  }
+
+  none
+}
+
 // What the holder of one ticket gets back.
 pub fn Show.refund_each(self) -> Int {
   claim result == @turns.filter(turn => turn.cast is none).sum(turn => turn.share)

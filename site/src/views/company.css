@@ -1,0 +1,35 @@
+.company {
+  grid-area: company;
+  display: grid;
+  grid-template-columns: repeat(6, minmax(0, 1fr));
+  gap: 0.5rem;
+  margin: 0;
+  padding: 0;
+  list-style: none;
+}
+
+li {
+  --portrait: 2.6rem;
+  display: flex;
+  flex-direction: column;
+  gap: 0.2rem;
+  margin: 0;
+  padding: 0.5rem;
+  border: 1px solid var(--rule);
+  border-radius: 0.6rem;
+  background: var(--sheet);
+}
+
+header { display: flex; align-items: center; gap: 0.4rem; line-height: 1.15 }
+b { font-family: var(--font-heading) }
+small { display: block; color: var(--faint); font-size: 0.76rem }
+button { margin-top: auto }
+
+.cover { color: var(--green); font-weight: 600 }
+.thin { color: var(--red) }
+.off { border-style: dashed; background: none }
+.off :global(.portrait) { filter: grayscale(1); opacity: 0.6 }
+
+@media (width < 46rem) {
+  .company { grid-template-columns: repeat(3, minmax(0, 1fr)) }
+}
