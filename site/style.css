@@ -14,6 +14,9 @@
   --night: #1c1631;
 }
 
+/* The look's grays are warmed to suit the paper. */
+.page { --background: var(--sheet); --secondary: #efdfb9; --muted: #efdfb9; --accent: #f5e7c4; --border: var(--rule) }
+
 body, .page { min-height: 100dvh; background: var(--paper) }
 h1, h2, h3 { font-family: var(--font-heading); font-weight: 700 }
 main { max-width: 80rem; margin: 0 auto; padding: 0.75rem 1rem }

@@ -1,5 +1,5 @@
 import test_tabs { css, open_tab }
-import ./reading { canceled_titles, in_the_ring, ticket, titles }
+import ./driving { canceled_titles, in_the_ring, ticket, titles }
 
 with test_tabs
 

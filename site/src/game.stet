@@ -1,6 +1,10 @@
-// The game in progress, which is saved in the browser.
+// The game in progress, which is saved in the browser. Only the moves here can change it.
 import storage
-import ./rules/circus { Circus }
+import widgets/toasts
+import ./rules/circus { Circus, Refusal }
+import ./rules/show { Show }
+import ./rules/troupe { Performer }
+import ./words { excuse }
 
 var first_seed = new_seed()
 
@@ -8,5 +12,29 @@ live store = storage.slot("circus", Circus(@first_seed))
 
 pub live circus = @store.value
 pub live season = @circus.season()
+pub live is_winter = @circus.is_winter()
+pub live takings = @circus.tours.flat_map(tour => tour.shows()).sum(show => show.takings())
 
 fn new_seed() -> u32 { u32(Random.below(1 << 32)) }
+
+// The page disables what the rules would refuse, so a refusal means that another tab got there
+// first.
+fn play(move: pure fn(edit Circus) fails Refusal) {
+  @store.change(circus => move(edit circus)) catch refusal {
+    toasts.show(excuse(refusal), kind: :warning)
+  }
+}
+
+pub fn set_out() { play(circus => circus.set_out()) }
+
+pub fn set_resting(who: Performer, is_resting: Bool) {
+  play(circus => circus.set_resting(who, is_resting))
+}
+
+// Gives the show that `expected` was about to give. Returns none if another tab has moved on since.
+pub fn perform(expected: Circus) -> Show? {
+  @store.change(circus => {
+    if circus != expected { return none }
+    circus.perform() catch _ { return none }
+  })
+}

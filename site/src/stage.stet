@@ -1,15 +1,27 @@
-// What's in the ring. In winter that's a rehearsal, in which anybody can be stood down to see how
-// the stage manager would cope.
+// What's in the ring. On tour that's tonight's show. In winter it's a rehearsal, in which anybody
+// can be stood down to see how the stage manager would cope.
 import ./game
 import ./rules/bill { Slot }
+import ./rules/circus { Circus }
+import ./rules/route { Town }
 import ./rules/show { Evening, Show }
 import ./rules/troupe { Performer }
+
+const time_per_act = 1.6s
+
+pub data Receipt { town: Town, show: Show, fame_gained: Int, is_last_night: Bool }
 
 var stood_down: List<Performer> = []
 var chosen_slot: Slot? = none
 
-live evening = game.circus.rehearsal(@stood_down)
+// The circus as it was when the curtain went up. The night is only saved when the curtain falls.
+var at_curtain_up: Circus? = none
 
+pub var receipt: Receipt? = none
+
+live evening = game.circus.tonight() else game.circus.rehearsal(@stood_down)
+
+pub live is_performing = @at_curtain_up == some(game.circus)
 pub live absent = @evening.absent
 pub live show = Show(game.circus.troupe, game.circus.bill, @evening)
 
@@ -26,6 +38,41 @@ pub fn spotlight_on(slot: Slot) { @chosen_slot = slot }
 
 pub fn set_off(who: Performer, is_off: Bool) {
   @chosen_slot = none
+  if not game.is_winter { return game.set_resting(who, is_off) }
   @stood_down.retain(other => other != who)
   if is_off { @stood_down.push(who) }
 }
+
+pub fn clear() {
+  @stood_down = []
+  @chosen_slot = none
+  @at_curtain_up = none
+}
+
+pub fn raise_curtain() {
+  @at_curtain_up = game.circus
+  @chosen_slot = 0
+}
+
+task run_the_show {
+  run while @is_performing
+  restart on @spotlight
+
+  await sleep(time_per_act)
+  if Slot.of(@spotlight + 1) is some(next) { @chosen_slot = next } else { finish_night() }
+}
+
+pub fn finish_night() {
+  before = copy game.circus
+  town = before.town() else return
+  clear()
+  given = game.perform(before) else return
+  @receipt = Receipt {
+    town,
+    show: given,
+    fame_gained: game.circus.fame - before.fame,
+    is_last_night: game.circus.town() is none,
+  }
+}
+
+pub fn put_receipt_away() { @receipt = none }

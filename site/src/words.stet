@@ -1,5 +1,6 @@
 // How figures and findings are put into words.
 import ./rules/casting { Role }
+import ./rules/circus { Refusal }
 import ./rules/cover { Shortage }
 import ./rules/troupe { Performer }
 
@@ -31,4 +32,16 @@ pub fn explain(shortage: Shortage) -> Text {
   needs = listed(shortage.roles.map(requirement))
   if shortage.people.is_empty() { return "Nobody here has {needs}." }
   "It takes {shortage.roles.size} people for {needs}, and only {names(shortage.people)} could go on."
+}
+
+pub table excuse(refusal: Refusal) -> Str {
+  :not_in_winter => "That has to wait for winter quarters."
+  :not_on_tour   => "The circus isn't on tour."
+  :too_dear      => "There isn't enough cash."
+  :no_time       => "There's no time for another lesson this winter."
+  :mastered      => "There's nothing left to teach."
+  :already_have  => "You have that already."
+  :no_apparatus  => "You don't have the apparatus."
+  :no_cast       => "The company couldn't cast it."
+  :unwell        => "They aren't well enough to go on."
 }

@@ -2,8 +2,9 @@
 // and has room for 260 on either side and 260 above.
 import ./paints { cream, gold, red }
 
-const people_per_head = 10
-const heads_per_row = 20
+const people_per_head = 5
+const rows = 4
+const heads_per_row = 30
 
 pub view Tent(label: Str, crowd: Int, children: view()) {
   <svg class="tent" viewBox="-300 -275 600 325" role="img" aria-label={label}>
@@ -36,17 +37,18 @@ view Canvas() {
   }
 }
 
-// The stands fill up evenly, with one head for every ten people.
+// The stands fill up evenly, with one head for every five people.
 view Stands(crowd: Int) {
-  for row in 0..3 {
-    y = -92 + row * 21
+  for row in 0..rows {
+    y = -104 + row * 18
     for seat in 0..heads_per_row {
-      // Multiplying by a number that's prime to 60 scatters the seats without repeating any.
-      if (row * heads_per_row + seat) * 37 % 60 < crowd.ceil_div(people_per_head) {
+      // Multiplying by a prime scatters the seats without repeating any.
+      place = (row * heads_per_row + seat) * 43 % (rows * heads_per_row)
+      if place < crowd.ceil_div(people_per_head) {
         <g
           class="spectator"
-          transform="translate({-290 + seat * 30 + row % 2 * 12} {y})"
-          fill="hsl({250 + seat * 47 % 110} 24% {32 + seat * 5 % 12}%)"
+          transform="translate({-350 + seat * 24 + row % 2 * 10} {y})"
+          fill="hsl({250 + place * 47 % 130} 28% {34 + place * 5 % 14}%)"
         >
           <circle cy="-6" r="6"/>
           <path d="M-10 12Q-10 0 0 0Q10 0 10 12Z"/>

@@ -170,7 +170,7 @@ pub fn Circus.set_resting(edit self, who: Performer, is_resting: Bool) {
 }
 
 // An evening in a town of the region, with the circus's fame and strains as they are now.
-pub fn Circus.evening_in(self, region: Region, town: Town, absent: [Performer]) -> Evening {
+fn Circus.evening_in(self, region: Region, town: Town, absent: [Performer]) -> Evening {
   Evening { turnout: town.turnout, taste: region.taste, fame: @fame, absent, strains: @strains }
 }
 
@@ -178,6 +178,11 @@ pub fn Circus.evening_in(self, region: Region, town: Town, absent: [Performer]) 
 pub fn Circus.rehearsal(self, absent: [Performer]) -> Evening {
   region = Region.all.get(@tours.size) else :capital
   @evening_in(region, towns_of(region)[0], absent)
+}
+
+pub fn Circus.town(self) -> Town? {
+  :touring(region, night) = @season() else return none
+  towns_of(region)[night]
 }
 
 pub fn Circus.tonight(self) -> Evening? {

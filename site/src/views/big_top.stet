@@ -10,19 +10,22 @@ import ../rules/troupe { Performer }
 import ../stage
 import ../words { explain, money, names, requirement }
 import ./company { Company }
+import ./managers_note { ManagersNote }
 import ./poster { Poster }
 
 pub view BigTop() {
   live turn = stage.show.turns[stage.spotlight]
+  live crowd = if stage.is_performing { stage.show.crowd } else { 0 }
 
   <div class="big-top">
     <figure class="ring">
+      <ManagersNote/>
       if @turn.cast is some(cast) {
-        <Tent label="{@turn.act.title}, with {names(cast)}" crowd={0}>
+        <Tent label="{@turn.act.title}, with {names(cast)}" crowd={@crowd}>
           <Scene act={@turn.act} cast={cast}/>
         </Tent>
       } else {
-        <Tent label="{@turn.act.title} is canceled" crowd={0}><Apology/></Tent>
+        <Tent label="{@turn.act.title} is canceled" crowd={@crowd}><Apology/></Tent>
       }
       <Caption turn={@turn} usual={stage.usual_show.turns[stage.spotlight].cast else []}/>
     </figure>

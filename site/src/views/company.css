@@ -27,6 +27,12 @@ button { margin-top: auto }
 
 .cover { color: var(--green); font-weight: 600 }
 .thin { color: var(--red) }
+
+.risk {
+  padding-bottom: 0.3rem;
+  background: linear-gradient(to right, #d9792b var(--percent), #eadbb8 0) bottom / 100% 0.25rem no-repeat;
+}
+
 .off { border-style: dashed; background: none }
 .off :global(.portrait) { filter: grayscale(1); opacity: 0.6 }
 

@@ -1,0 +1,32 @@
+// Helpers that drive the page and read it back, for the page tests.
+import json
+import test_tabs { BrowserTab, css, open_blank_tab }
+import ./rules/circus { Circus }
+
+// Opens the page on a saved game, so that a test knows who will be unwell.
+pub fn open_game(circus: Circus) -> BrowserTab {
+  tab = open_blank_tab()
+  tab.store(:local, "circus", json.encode(circus))
+  tab.visit("/")
+  tab
+}
+
+pub fn set_out(tab: BrowserTab) {
+  tab.click("Set out on tour")
+  tab.click("Print the posters")
+}
+
+// Cash, fame and takings.
+pub fn standing(tab: BrowserTab) -> List<Text> { tab.texts(css(".masthead dd")) }
+
+pub fn note(tab: BrowserTab) -> Text { tab.texts(css(".note")).join("") }
+
+pub fn titles(tab: BrowserTab) -> List<Text> { tab.texts(css(".poster .title")) }
+pub fn canceled_titles(tab: BrowserTab) -> List<Text> { tab.texts(css(".poster .canceled .title")) }
+
+// The price of a ticket, and the refund on it.
+pub fn ticket(tab: BrowserTab) -> List<Text> { tab.texts(css(".poster dd")) }
+
+pub fn in_the_ring(tab: BrowserTab) -> Text {
+  tab.attribute(css(".ring .tent"), "aria-label") else ""
+}

@@ -1,0 +1,97 @@
+import test_tabs { css, open_tab, wait }
+import ./driving { canceled_titles, in_the_ring, note, open_game, set_out, standing }
+
+with test_tabs
+
+// With the first of these seeds everybody is fit on opening night, and with the second Bruno isn't.
+const all_fit = 1
+const bruno_unwell = 36
+
+test "the show runs through its twelve acts to a crowd, and then banks the takings" {
+  tab = open_game(Circus(all_fit))
+  set_out(tab)
+  expect note(tab) == "Everybody is fit, and all twelve acts go on."
+  expect tab.count(css(".spectator")) == 0
+  tab.click("Raise the curtain")
+  expect tab.count(css(".spectator")) == 18 and tab.is_disabled("Night off for Pip")
+  wait(18s)
+  expect in_the_ring(tab) == "Hand to Hand, with Bruno and Odile"
+  expect standing(tab) == ["$700.00", "0", "$0.00"]
+  wait(2s)
+  expect tab.texts(css(".receipt dl div")) == ["89 tickets at $4.00 $356.00", "Takings $356.00"]
+  expect tab.is_visible("Fame rises by 2.")
+  tab.click("On to the next town")
+  expect standing(tab) == ["$1,056.00", "2", "$356.00"]
+  expect tab.texts(css("[aria-current=step] b")) == ["Eelby"]
+}
+
+test "each canceled act is refunded at the share that the poster gave it" {
+  tab = open_game(Circus(bruno_unwell))
+  set_out(tab)
+  expect note(tab) == "Bruno has a streaming cold. I have to cancel 4 acts."
+  expect tab.is_disabled("Call back Bruno")
+  expect tab.texts(css(".poster .canceled .share")) == ["$0.21", "$0.28", "$0.37", "$0.83"]
+  tab.click("Skip to the takings")
+  expect tab.texts(css(".receipt dl div")) == [
+    "83 tickets at $4.00 $332.00",
+    "The Iron Barbell: 83 × $0.21 back −$17.43",
+    "Custard Pies: 83 × $0.28 back −$23.24",
+    "Tug of War: 83 × $0.37 back −$30.71",
+    "Hand to Hand: 83 × $0.83 back −$68.89",
+    "Takings $191.73",
+  ]
+  tab.press("escape")
+  expect standing(tab) == ["$891.73", "0", "$191.73"]
+}
+
+test "a night off recasts the show, and clears the performer's strain" {
+  tab = open_game(Circus(all_fit))
+  set_out(tab)
+  expect tab.texts(css(".risk"))[..3]
+    == ["6% risk tomorrow", "12% risk tomorrow", "12% risk tomorrow"]
+  tab.click("Night off for Pip")
+  expect note(tab) == "Pip is resting. I've recast 2 acts, but have to cancel 2."
+  expect canceled_titles(tab) == ["Custard Pies", "Tug of War"]
+  expect tab.texts(css(".risk"))[2] == "4% risk tomorrow"
+}
+
+test "whoever was stood down in rehearsal is back for the tour" {
+  tab = open_game(Circus(all_fit))
+  tab.click("Night off for Bruno")
+  tab.click("Set out on tour")
+  tab.click("Not yet")
+  expect tab.is_visible("Winter quarters") and canceled_titles(tab).size == 4
+  set_out(tab)
+  expect canceled_titles(tab) == []
+}
+
+test "reloading during the show neither cures anybody nor pays twice" {
+  tab = open_game(Circus(bruno_unwell))
+  set_out(tab)
+  tab.click("Raise the curtain")
+  wait(5s)
+  tab.reload()
+  wait(30s)
+  expect standing(tab)[0] == "$700.00" and canceled_titles(tab).size == 4
+}
+
+test "skipping the rest of a show ends just that night" {
+  tab = open_game(Circus(all_fit))
+  set_out(tab)
+  tab.click("Raise the curtain")
+  wait(5s)
+  tab.click("Skip to the takings")
+  wait(60s)
+  tab.click("On to the next town")
+  expect standing(tab)[2] == "$356.00" and tab.is_enabled("Raise the curtain")
+}
+
+test "two tabs that watch the same night bank it once" {
+  first = open_game(Circus(all_fit))
+  set_out(first)
+  second = open_tab("/")
+  first.click("Raise the curtain")
+  second.click("Raise the curtain")
+  wait(60s)
+  expect standing(first)[2] == "$356.00" and standing(second)[2] == "$356.00"
+}
