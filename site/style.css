@@ -21,6 +21,21 @@ body, .page { min-height: 100dvh; background: var(--paper) }
 h1, h2, h3 { font-family: var(--font-heading); font-weight: 700 }
 main { max-width: 80rem; margin: 0 auto; padding: 0.75rem 1rem }
 
+[role="tablist"] { gap: 0 1.5rem; margin: 0 }
+[role="tab"] { min-height: 2.3rem; font-family: var(--font-heading); font-size: 1rem; font-weight: 700 }
+[role="tab"][aria-selected="true"] { color: var(--red) }
+[role="tabpanel"] { margin: 0; padding-top: 0.75rem }
+
+/* A line at the top of a screen that says what it's for. */
+.lead { max-width: none; margin: 0 0 0.75rem; color: var(--faint); font-size: 0.9rem }
+
+.sheet { padding: 0.75rem; border: 1px solid var(--rule); border-radius: 0.6rem; background: var(--sheet) }
+
+@media (width < 36rem) {
+  [role="tablist"] { justify-content: space-between; gap: 0 }
+  [role="tab"] { padding-inline: 0; font-size: 0.74rem }
+}
+
 /* Each performer's colors. */
 .mabel { --costume: #e8609a; --trim: #ffe08a; --tights: #ffd9e6; --skin: #fbd2b4; --hair: #b8431f }
 .bruno { --costume: #e0483c; --trim: #fff3d9; --tights: #efb48c; --skin: #efb48c; --hair: #33211c }

@@ -1,17 +1,34 @@
 import widgets/dialog
+import widgets/tabs
 import widgets/toasts
+import ./screens { Screen }
 import ./stage
 import ./views/big_top { BigTop }
 import ./views/itinerary { Itinerary }
 import ./views/masthead { Masthead }
 import ./views/receipt { NightReceipt }
+import ./views/school { School }
 
 view Page() {
   <div class="page light">
     <Masthead/>
     <main>
       <Itinerary/>
-      <BigTop/>
+      <tabs.Tabs
+        id="screens"
+        aria-label="Screens"
+        items={Screen.all}
+        selected={screens.current}
+        on.select={screens.open(value)}
+      >
+        view label(screen) { {screen.label} }
+      </tabs.Tabs>
+      <tabs.Panel id="screens">
+        match screens.current {
+          :big_top => <BigTop/>
+          :lessons => <School/>
+        }
+      </tabs.Panel>
     </main>
     if stage.receipt is some(receipt) {
       <NightReceipt receipt={receipt} on.close={stage.put_receipt_away()}/>

@@ -1,18 +1,23 @@
 // The game in progress, which is saved in the browser. Only the moves here can change it.
 import storage
+import extra/undo
 import widgets/toasts
 import ./rules/circus { Circus, Refusal }
 import ./rules/show { Show }
-import ./rules/troupe { Performer }
+import ./rules/troupe { Performer, Skill }
 import ./words { excuse }
 
 var first_seed = new_seed()
 
-live store = storage.slot("circus", Circus(@first_seed))
+// This winter's choices can be taken back until the circus sets out.
+var history = undo.History<Circus>.new()
+
+live store = storage.slot("circus", Circus(@first_seed), on.outside_change: @history.clear())
 
 pub live circus = @store.value
 pub live season = @circus.season()
 pub live is_winter = @circus.is_winter()
+pub live can_undo = @history.can_undo()
 pub live takings = @circus.tours.flat_map(tour => tour.shows()).sum(show => show.takings())
 
 fn new_seed() -> u32 { u32(Random.below(1 << 32)) }
@@ -25,7 +30,23 @@ fn play(move: pure fn(edit Circus) fails Refusal) {
   }
 }
 
-pub fn set_out() { play(circus => circus.set_out()) }
+fn plan(move: pure fn(edit Circus) fails Refusal) {
+  before = copy @circus
+  play(move)
+  if @circus != before { @history.record(before) }
+}
+
+pub fn undo_last() {
+  var earlier = copy @circus
+  if @history.undo(edit earlier) { @store.set(earlier) }
+}
+
+pub fn teach(who: Performer, skill: Skill) { plan(circus => circus.teach(who, skill)) }
+
+pub fn set_out() {
+  @history.clear()
+  play(circus => circus.set_out())
+}
 
 pub fn set_resting(who: Performer, is_resting: Bool) {
   play(circus => circus.set_resting(who, is_resting))

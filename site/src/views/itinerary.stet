@@ -3,6 +3,7 @@ import icons { Icon }
 import widgets/dialog
 import ../game
 import ../rules/route { Region, nights_per_tour, towns_of }
+import ../screens
 import ../stage
 import ../words { money }
 
@@ -17,6 +18,9 @@ pub view Itinerary() {
         </hgroup>
         <Route region={region} night={-1}/>
         <div class="buttons">
+          <button disabled={not game.can_undo} on.click={game.undo_last()}>
+            <Icon name={icons.undo_2}/> "Undo"
+          </button>
           <button class="primary" on.click={await set_out(region)}>
             "Set out on tour" <Icon name={icons.arrow_right}/>
           </button>
@@ -33,7 +37,7 @@ pub view Itinerary() {
         <Route region={region} night={night}/>
         <div class="buttons">
           <button on.click={stage.finish_night()}>"Skip to the takings"</button>
-          <button class="primary" disabled={stage.is_performing} on.click={stage.raise_curtain()}>
+          <button class="primary" disabled={stage.is_performing} on.click={raise_curtain()}>
             "Raise the curtain"
           </button>
         </div>
@@ -53,7 +57,13 @@ fn set_out(region: Region) {
   ) {
     stage.clear()
     game.set_out()
+    screens.open(:big_top)
   }
+}
+
+fn raise_curtain() {
+  screens.open(:big_top)
+  stage.raise_curtain()
 }
 
 view Taste(region: Region) {

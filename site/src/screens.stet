@@ -1,0 +1,9 @@
+// Which screen is open.
+pub table Screen | label: Str {
+  big_top        | "Big top"
+  lessons        | "Lessons"
+}
+
+pub var current = Screen.big_top
+
+pub fn open(screen: Screen) { @current = screen }
