@@ -4,6 +4,7 @@ import widgets/toasts
 import ./screens { Screen }
 import ./stage
 import ./views/big_top { BigTop }
+import ./views/catalog { Catalog }
 import ./views/itinerary { Itinerary }
 import ./views/masthead { Masthead }
 import ./views/receipt { NightReceipt }
@@ -27,6 +28,7 @@ view Page() {
         match screens.current {
           :big_top => <BigTop/>
           :lessons => <School/>
+          :new_acts => <Catalog/>
         }
       </tabs.Panel>
     </main>

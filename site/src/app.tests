@@ -26,7 +26,7 @@ test "a rehearsal without Bruno cancels his acts, and says why" {
   expect canceled_titles(tab) == ["The Iron Barbell", "Custard Pies", "Tug of War", "Hand to Hand"]
   expect ticket(tab) == ["$4.00", "$1.69"]
   expect in_the_ring(tab) == "The Iron Barbell is canceled"
-  expect tab.is_visible("Nobody here has Strength ★. Each ticket gets $0.21 back.")
+  expect tab.is_visible("Nobody available has Strength ★. Each ticket gets $0.21 back.")
   tab.click("Call back Bruno")
   expect canceled_titles(tab) == []
 }

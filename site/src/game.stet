@@ -2,6 +2,8 @@
 import storage
 import extra/undo
 import widgets/toasts
+import ./rules/acts { Act, Apparatus }
+import ./rules/bill { Slot }
 import ./rules/circus { Circus, Refusal }
 import ./rules/show { Show }
 import ./rules/troupe { Performer, Skill }
@@ -42,6 +44,8 @@ pub fn undo_last() {
 }
 
 pub fn teach(who: Performer, skill: Skill) { plan(circus => circus.teach(who, skill)) }
+pub fn buy(apparatus: Apparatus) { plan(circus => circus.buy(apparatus)) }
+pub fn put_on_bill(slot: Slot, act: Act) { plan(circus => circus.put_on_bill(slot, act)) }
 
 pub fn set_out() {
   @history.clear()

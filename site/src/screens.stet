@@ -2,6 +2,7 @@
 pub table Screen | label: Str {
   big_top        | "Big top"
   lessons        | "Lessons"
+  new_acts       | "New acts"
 }
 
 pub var current = Screen.big_top

@@ -29,8 +29,9 @@ pub fn names(people: [Performer]) -> Text { listed(people.map(who => Text(who.la
 pub fn requirement(role: Role) -> Text { "{role.skill.label} {stars(role.level)}" }
 
 pub fn explain(shortage: Shortage) -> Text {
-  needs = listed(shortage.roles.map(requirement))
-  if shortage.people.is_empty() { return "Nobody here has {needs}." }
+  each_need = shortage.roles.map(requirement)
+  needs = if each_need.all(need => need == each_need[0]) { each_need[0] } else { listed(each_need) }
+  if shortage.people.is_empty() { return "Nobody available has {needs}." }
   "It takes {shortage.roles.size} people for {needs}, and only {names(shortage.people)} could go on."
 }
 

@@ -8,7 +8,7 @@ expect names([]) == "" and names([:pip]) == "Pip"
 expect names([:mabel, :pip, :suki]) == "Mabel, Pip and Suki"
 
 expect shortage(roles_of(:hoop), Troupe(), [:suki]).map(explain)
-  == some("Nobody here has Tumbling ★★.")
+  == some("Nobody available has Tumbling ★★.")
 
 expect shortage(roles_of(:tug), Troupe(), [:pip]).map(explain)
   == some("It takes 2 people for Strength ★ and Clowning ★, and only Bruno could go on.")

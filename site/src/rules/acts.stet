@@ -4,16 +4,16 @@ import ./troupe { Level, Skill }
 
 // The trunk holds the small props that the circus starts with. Prices are in cents.
 pub table Apparatus | label: Str         | price: Int {
-  trunk             | "Prop trunk"       | 0
-  clubs             | "Juggling clubs"   | 200_00
-  unicycles         | "Unicycles"        | 450_00
-  silks             | "Aerial silks"     | 800_00
-  cabinet           | "Sawing cabinet"   | 1_200_00
-  teeterboard       | "Teeterboard"      | 1_800_00
-  wire              | "High wire"        | 2_400_00
-  trapeze           | "Trapeze rig"      | 3_400_00
-  cannon            | "Cannon"           | 4_500_00
-  ring              | "Giant steel ring" | 6_500_00
+  trunk             | "prop trunk"       | 0
+  clubs             | "juggling clubs"   | 200_00
+  unicycles         | "unicycles"        | 450_00
+  silks             | "aerial silks"     | 800_00
+  cabinet           | "sawing cabinet"   | 1_200_00
+  teeterboard       | "teeterboard"      | 1_800_00
+  wire              | "high wire"        | 2_400_00
+  trapeze           | "trapeze rig"      | 3_400_00
+  cannon            | "cannon"           | 4_500_00
+  ring              | "giant steel ring" | 6_500_00
 }
 
 // An act's draw is how many cents it adds to the worth of a ticket.

@@ -1,4 +1,4 @@
-.masthead { position: relative; background: var(--red); color: var(--sheet) }
+.masthead { position: sticky; top: 0; z-index: 5; background: var(--red); color: var(--sheet) }
 
 /* The scalloped edge of an awning. */
 .masthead::after {

@@ -1,0 +1,52 @@
+import test_tabs { css, open_tab }
+import ../driving { standing, titles }
+import ../rules/acts { Act, roles_of }
+import ../rules/bill { Bill }
+
+with test_tabs
+
+test "buying the clubs lets Club Passing take another act's place" {
+  tab = open_tab("/")
+  tab.click("New acts")
+  tab.click(css(".passing button", text: "Buy the juggling clubs, $200"))
+  expect standing(tab)[0] == "$500.00"
+  tab.click("Put Club Passing on the bill")
+  tab.click("Drop Three-Ball Cascade")
+  expect tab.texts(css(".passing .billed")) == ["✓ On the bill"]
+  expect tab.is_enabled("Put Three-Ball Cascade on the bill")
+  tab.click("Big top")
+  expect titles(tab)[..3] == ["Cartwheel Parade", "Club Passing", "The Iron Barbell"]
+}
+
+test "an act that can't be cast or afforded says so" {
+  tab = open_tab("/")
+  tab.click("New acts")
+  expect tab.is_disabled("Put Human Pyramid on the bill")
+  expect tab.texts(css(".pyramid .lack"))
+    == ["It takes 2 people for Strength ★, and only Bruno could go on."]
+  expect tab.is_disabled("Buy the giant steel ring, $6,500")
+}
+
+test "backing out of the choice leaves the bill alone" {
+  tab = open_tab("/")
+  before = titles(tab)
+  tab.click("New acts")
+  tab.click(css(".waltz button"))
+  tab.click("Put Unicycle Waltz on the bill")
+  tab.click("Keep the bill as it is")
+  tab.click("Big top")
+  expect titles(tab) == before
+}
+
+test "every act is drawn with a figure for each role" {
+  tab = open_tab("/")
+  for act in Bill().acts {
+    tab.click(css(".poster button", showing: act.title))
+    expect tab.count(css(".tent .figure")) == roles_of(act).size
+  }
+
+  tab.click("New acts")
+  for act in Act.all.filter(act => not Bill().acts.has(act)) {
+    expect tab.count(css(".offer.{act.name} .figure")) == roles_of(act).size
+  }
+}
