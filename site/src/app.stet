@@ -8,6 +8,7 @@ import ./views/catalog { Catalog }
 import ./views/itinerary { Itinerary }
 import ./views/masthead { Masthead }
 import ./views/receipt { NightReceipt }
+import ./views/running_order { RunningOrder }
 import ./views/school { School }
 
 view Page() {
@@ -29,6 +30,7 @@ view Page() {
           :big_top => <BigTop/>
           :lessons => <School/>
           :new_acts => <Catalog/>
+          :bill => <RunningOrder/>
         }
       </tabs.Panel>
     </main>

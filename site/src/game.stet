@@ -3,7 +3,7 @@ import storage
 import extra/undo
 import widgets/toasts
 import ./rules/acts { Act, Apparatus }
-import ./rules/bill { Slot }
+import ./rules/bill { Price, Slot }
 import ./rules/circus { Circus, Refusal }
 import ./rules/show { Show }
 import ./rules/troupe { Performer, Skill }
@@ -46,6 +46,8 @@ pub fn undo_last() {
 pub fn teach(who: Performer, skill: Skill) { plan(circus => circus.teach(who, skill)) }
 pub fn buy(apparatus: Apparatus) { plan(circus => circus.buy(apparatus)) }
 pub fn put_on_bill(slot: Slot, act: Act) { plan(circus => circus.put_on_bill(slot, act)) }
+pub fn move_act(from: Slot, to: Slot) { plan(circus => circus.move_act(from, to)) }
+pub fn set_price(price: Price) { plan(circus => circus.set_price(price)) }
 
 pub fn set_out() {
   @history.clear()

@@ -3,6 +3,7 @@ pub table Screen | label: Str {
   big_top        | "Big top"
   lessons        | "Lessons"
   new_acts       | "New acts"
+  bill           | "The bill"
 }
 
 pub var current = Screen.big_top

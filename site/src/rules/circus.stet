@@ -74,6 +74,14 @@ pub fn Circus.season(self) -> Season {
   :winter(Region.all.get(@tours.size) else return :retired)
 }
 
+// Where the circus is touring, is about to, or toured last.
+pub fn Circus.region(self) -> Region {
+  match @season() {
+    :winter(region) | :touring(region, _) => region
+    :retired => :capital
+  }
+}
+
 pub fn Circus.is_winter(self) -> Bool { @season() is :winter(_) }
 
 fn refuse_if(refusal: Refusal?) {
@@ -169,15 +177,14 @@ pub fn Circus.set_resting(edit self, who: Performer, is_resting: Bool) {
   if is_resting { @absences.push(Absence { who, reason: :rest }) }
 }
 
-// An evening in a town of the region, with the circus's fame and strains as they are now.
-fn Circus.evening_in(self, region: Region, town: Town, absent: [Performer]) -> Evening {
-  Evening { turnout: town.turnout, taste: region.taste, fame: @fame, absent, strains: @strains }
+// An evening in a town, with the circus's fame and strains as they are now.
+fn Circus.evening_in(self, town: Town, absent: [Performer]) -> Evening {
+  Evening { turnout: town.turnout, taste: @region().taste, fame: @fame, absent, strains: @strains }
 }
 
 // The coming tour's opening night, as it would be without these people.
 pub fn Circus.rehearsal(self, absent: [Performer]) -> Evening {
-  region = Region.all.get(@tours.size) else :capital
-  @evening_in(region, towns_of(region)[0], absent)
+  @evening_in(towns_of(@region())[0], absent)
 }
 
 pub fn Circus.town(self) -> Town? {
@@ -185,10 +192,7 @@ pub fn Circus.town(self) -> Town? {
   towns_of(region)[night]
 }
 
-pub fn Circus.tonight(self) -> Evening? {
-  :touring(region, night) = @season() else return none
-  @evening_in(region, towns_of(region)[night], @absent())
-}
+pub fn Circus.tonight(self) -> Evening? { @evening_in(try @town(), @absent()) }
 
 // Gives tonight's show, banks its takings, and moves on to the next morning.
 pub fn Circus.perform(edit self) -> Show {
