@@ -1,0 +1,56 @@
+// With this seed, Bruno is unwell on opening night.
+const bruno_unwell = 36
+
+fn after_opening_night(lessons: [(Performer, Skill)]) -> Circus {
+  var circus = Circus(bruno_unwell)
+  for (who, skill) in lessons { circus.teach(who, skill) }
+  circus.set_out()
+  _ = circus.perform()
+  circus
+}
+
+test "an understudy is credited with the refunds that she saved" {
+  // Mabel saves three acts, whose shares are $0.21, $0.37 and $0.83. But the tug of war and the
+  // lift also bring on three two-star performers, who raise the crowd from 83 to 86.
+  [payoff] = payoffs(after_opening_night([(:mabel, :strength)])) else panic("there's one course")
+  expect (payoff.fees, payoff.acts_saved) == (150_00, 3)
+  expect payoff.refunds_saved == 86 * 141 and payoff.drawn == 3 * (400 - 169)
+  expect payoff.by_tour == [128_19] and payoff.repaid_on() is none
+}
+
+test "a skill that was never called on earns nothing" {
+  [payoff] = payoffs(after_opening_night([(:pip, :aerial), (:pip, :aerial)]))
+    else panic("there's one course")
+  expect payoff == Payoff { who: :pip, skill: :aerial, level: 2, fees: 600_00, by_tour: [0] }
+}
+
+test "a lesson earns nothing on the tours before it" {
+  var circus = after_opening_night([])
+  for _ in 0..5 { _ = circus.perform() }
+  circus.teach(:kofi, :juggling)
+  circus.set_out()
+  _ = circus.perform()
+  [payoff] = payoffs(circus) else panic("there's one course")
+  expect payoff.by_tour[0] == 0 and payoff.refunds_saved == 0
+  expect (payoff.drawn > 0) == not circus.tours[1].evenings[0].absent.has(:kofi)
+}
+
+test "training is repaid on the tour when its earnings reach its fees" {
+  payoff = Payoff { who: :pip, skill: :magic, level: 1, fees: 150, by_tour: [100, 0, 50, 900] }
+  expect payoff.repaid_on() == some(3)
+}
+
+test "no training ever loses takings" (
+  seed: u32,
+  first: (Performer, Skill),
+  second: (Performer, Skill),
+) {
+  var circus = Circus(seed)
+  for (who, skill) in [first, second] {
+    if circus.why_not_teach(who, skill) is none { circus.teach(who, skill) }
+  }
+
+  circus.set_out()
+  for _ in 0..6 { _ = circus.perform() }
+  for payoff in payoffs(circus) { expect payoff.drawn >= 0 and payoff.refunds_saved >= 0 }
+}
