@@ -15,7 +15,7 @@
 }
 
 /* The look's grays are warmed to suit the paper. */
-.page { --background: var(--sheet); --popover: var(--sheet); --card: var(--sheet); --secondary: #efdfb9; --muted: #efdfb9; --accent: #f5e7c4; --border: var(--rule) }
+.page { --background: var(--sheet); --popover: var(--sheet); --card: var(--sheet); --secondary: #efdfb9; --muted: #efdfb9; --accent: #f5e7c4; --row-background: var(--sheet); --border: var(--rule) }
 
 body, .page { min-height: 100dvh; background: var(--paper) }
 h1, h2, h3 { font-family: var(--font-heading); font-weight: 700 }
@@ -44,3 +44,10 @@ main { max-width: 80rem; margin: 0 auto; padding: 0.75rem 1rem }
 .kofi { --costume: #2fae7a; --trim: #fff3d9; --tights: #f0dfb4; --skin: #9a6039; --hair: #211612 }
 .suki { --costume: #3f9be8; --trim: #ffe08a; --tights: #d3ecff; --skin: #f6cfa4; --hair: #39304a }
 .nobody { --costume: #8d85ab; --tights: #8d85ab; --skin: #8d85ab }
+
+/* Each tour's color in the box office. */
+.tour-1 { --tour: #8cc5b2 }
+.tour-2 { --tour: #4ea59c }
+.tour-3 { --tour: #2f8196 }
+.tour-4 { --tour: #33588f }
+.tour-5 { --tour: #392f66 }

@@ -1,9 +1,11 @@
 import widgets/dialog
 import widgets/tabs
 import widgets/toasts
+import widgets/tooltips
 import ./screens { Screen }
 import ./stage
 import ./views/big_top { BigTop }
+import ./views/box_office { BoxOffice }
 import ./views/catalog { Catalog }
 import ./views/itinerary { Itinerary }
 import ./views/masthead { Masthead }
@@ -31,13 +33,21 @@ view Page() {
           :lessons => <School/>
           :new_acts => <Catalog/>
           :bill => <RunningOrder/>
+          :box_office => <BoxOffice/>
         }
       </tabs.Panel>
     </main>
     if stage.receipt is some(receipt) {
-      <NightReceipt receipt={receipt} on.close={stage.put_receipt_away()}/>
+      <NightReceipt
+        receipt={receipt}
+        on.close={
+          stage.put_receipt_away()
+          if receipt.is_last_night { screens.open(:box_office) }
+        }
+      />
     }
     <dialog.ConfirmDialog/>
     <toasts.ToastList/>
+    <tooltips.Tooltips/>
   </div>
 }

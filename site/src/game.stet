@@ -20,7 +20,8 @@ pub live circus = @store.value
 pub live season = @circus.season()
 pub live is_winter = @circus.is_winter()
 pub live can_undo = @history.can_undo()
-pub live takings = @circus.tours.flat_map(tour => tour.shows()).sum(show => show.takings())
+pub live nights = @circus.nights()
+pub live takings = @nights.sum(night => night.show.takings())
 
 fn new_seed() -> u32 { u32(Random.below(1 << 32)) }
 

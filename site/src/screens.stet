@@ -4,6 +4,7 @@ pub table Screen | label: Str {
   lessons        | "Lessons"
   new_acts       | "New acts"
   bill           | "The bill"
+  box_office     | "Box office"
 }
 
 pub var current = Screen.big_top

@@ -30,6 +30,8 @@ pub data Tour { region: Region, troupe: Troupe, bill: Bill, evenings: List<Eveni
 
 pub fn Tour.shows(self) -> List<Show> { @evenings.map(evening => Show(@troupe, @bill, evening)) }
 
+pub data Night { region: Region, town: Town, absent: List<Performer>, show: Show }
+
 pub type Circus {
   seed: u32,
   pub readonly cash: Size,
@@ -61,6 +63,19 @@ pub fn Circus.new(seed: u32) -> Circus {
     absences: [],
     pupils: [],
   }
+}
+
+// Every night that has been played, in order.
+pub fn Circus.nights(self) -> List<Night> {
+  var nights = List<Night>()
+  for tour in @tours {
+    for i, show in tour.shows() {
+      town = towns_of(tour.region)[i]
+      nights.push(Night { region: tour.region, town, absent: tour.evenings[i].absent, show })
+    }
+  }
+
+  nights
 }
 
 // `night` counts from 0.

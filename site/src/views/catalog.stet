@@ -54,7 +54,7 @@ view Offer(act: Act, on.choose) {
       <button
         class="primary"
         aria-label="Put {act.title} on the bill"
-        title={refusal.map(excuse)}
+        data-tip={refusal.map(excuse)}
         disabled={refusal is not none}
         on.click={on.choose()}
       >
@@ -63,7 +63,7 @@ view Offer(act: Act, on.choose) {
     } else {
       refusal = game.circus.why_not_buy(@apparatus)
       <button
-        title={refusal.map(excuse)}
+        data-tip={refusal.map(excuse)}
         disabled={refusal is not none}
         on.click={game.buy(@apparatus)}
       >

@@ -27,7 +27,7 @@ pub view NightReceipt(receipt: Receipt, on.close) {
     </dl>
     <p class="fame">{fame_news(receipt.fame_gained)}</p>
     <button class="primary" autofocus on.click={on.close()}>
-      if receipt.is_last_night { "End the tour" } else { "On to the next town" }
+      if receipt.is_last_night { "See which training paid off" } else { "On to the next town" }
     </button>
   </dialog.AlertDialog>
 }

@@ -53,7 +53,7 @@ view Lesson(who: Performer, skill: Skill) {
       <button
         class="small"
         aria-label="Teach {who.label} {skill.name} for {price_tag(fee(who, skill, next))}"
-        title={@refusal.map(excuse)}
+        data-tip={@refusal.map(excuse)}
         disabled={@refusal is not none}
         on.click={game.teach(who, skill)}
       >

@@ -1,0 +1,74 @@
+// A row for each night that has been played.
+import fields
+import extra/data_table
+import ../game
+import ../rules/circus { Night }
+import ../words { listed, money, names }
+
+data Row {
+  number: Int,
+  town: Text,
+  off: Text,
+  canceled: Text,
+  tickets: Int,
+  price: Int,
+  refunds: Int,
+  takings: Int,
+}
+
+pub Row is fields.Fields
+
+pub view Ledger() {
+  live rows = List.filled_by(game.nights.size, i => row_for(i + 1, game.nights[i]))
+  live columns = [
+    data_table.column("number", "Night", width: 80),
+    data_table.column("town", "Town", width: 130),
+    data_table.column("off", "Off", width: 170),
+    data_table.column("canceled", "Canceled", width: 370, cell_class: "wrap"),
+    data_table.column("tickets", "Tickets", width: 90),
+    data_table.column("price", "Price", width: 90),
+    data_table.column("refunds", "Refunds", width: 115),
+    data_table.column("takings", "Takings", width: 115),
+  ]
+  live table = data_table.table(
+    @rows,
+    row => "{row.number}",
+    @columns,
+    default_sort: "-number",
+    is_paged: false,
+  )
+
+  <data_table.Table
+    table={@table}
+    label="Ledger"
+    class="ledger"
+    empty="No night has been played yet."
+    cards={false}
+    style.max-height="26rem"
+  >
+    view cell(row, field) {
+      match field {
+        "price" => "{money(row.price)}"
+        "refunds" => "{money(row.refunds)}"
+        "takings" => "{money(row.takings)}"
+        else => "{@table.cell_text(row, field)}"
+      }
+    }
+  </data_table.Table>
+}
+
+fn row_for(number: Int, night: Night) -> Row {
+  show = night.show
+  Row {
+    number,
+    town: night.town.name,
+    off: names(night.absent),
+    canceled: listed(
+      show.turns.filter(turn => turn.is_canceled()).map(turn => Text(turn.act.title))
+    ),
+    tickets: show.crowd,
+    price: show.price,
+    refunds: show.refunds(),
+    takings: show.takings(),
+  }
+}

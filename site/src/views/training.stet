@@ -1,0 +1,89 @@
+// A row for each course of lessons, with what it cost and what it has earned.
+import fields
+import extra/data_table
+import ../art/figure { Portrait }
+import ../game
+import ../rules/payoff { Payoff, payoffs }
+import ../words { money, price_tag, stars }
+
+// `position` is where the row's Payoff is in `courses`.
+data Row {
+  position: Int,
+  name: Text,
+  fees: Int,
+  drawn: Int,
+  refunds_saved: Int,
+  acts_saved: Int,
+  profit: Int,
+}
+
+pub Row is fields.Fields
+
+pub view Training() {
+  live courses = payoffs(game.circus)
+  live rows = List.filled_by(@courses.size, i => row_for(i, @courses[i]))
+  live columns = [
+    data_table.column("name", "Training", width: 240),
+    data_table.column("fees", "Fees", width: 90),
+    data_table.column("drawn", "Bigger crowds", width: 140),
+    data_table.column("refunds_saved", "Refunds saved", width: 140),
+    data_table.column("acts_saved", "Acts saved", width: 115),
+    data_table.column("profit", "Profit", width: 125),
+    data_table.column("by_tour", "Earnings by tour, against fees", width: 310, has_data: false),
+  ]
+  live table =
+    data_table.table(@rows, row => row.name, @columns, default_sort: "-profit", is_paged: false)
+
+  <data_table.Table
+    table={@table}
+    label="Training"
+    class="training"
+    empty="Nobody has had a lesson yet."
+  >
+    view cell(row, field) {
+      course = @courses.get(row.position) else return
+      match field {
+        "name" => <span class="course"><Portrait who={course.who}/> {row.name}</span>
+        "fees" => "{price_tag(row.fees)}"
+        "drawn" => "{money(row.drawn)}"
+        "refunds_saved" => "{money(row.refunds_saved)}"
+        "acts_saved" => "{row.acts_saved}"
+        "profit" => <b class={if row.profit < 0 { "loss" } else { "gain" }}>
+          {money(row.profit)}
+        </b>
+        else => <Repayment course={course}/>
+      }
+    }
+  </data_table.Table>
+}
+
+fn row_for(position: Int, course: Payoff) -> Row {
+  Row {
+    position,
+    name: "{course.who.label}, {course.skill.name} {stars(course.level)}",
+    fees: course.fees,
+    drawn: course.drawn,
+    refunds_saved: course.refunds_saved,
+    acts_saved: course.acts_saved,
+    profit: course.earned() - course.fees,
+  }
+}
+
+// The tours' earnings are laid end to end, and a mark shows where they pass the fees.
+view Repayment(course: Payoff) {
+  fn percent(cents: Int) -> Int { cents * 100 / max(course.earned(), course.fees) }
+
+  <span class="repayment">
+    <span class="track" aria-hidden="true">
+      for i, earned in course.by_tour key i {
+        <span
+          class="earned tour-{i + 1}"
+          style.width="{percent(earned)}%"
+          data-tip="Tour {i + 1}: {money(earned)}"
+        ></span>
+      }
+      <span class="mark" style.left="{percent(course.fees)}%"></span>
+    </span>
+    if course.repaid_on() is some(tour) { "Paid off on tour {tour}" } else { "Not paid off" }
+  </span>
+}
