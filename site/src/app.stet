@@ -2,11 +2,13 @@ import widgets/dialog
 import widgets/tabs
 import widgets/toasts
 import widgets/tooltips
+import ./game
 import ./screens { Screen }
 import ./stage
 import ./views/big_top { BigTop }
 import ./views/box_office { BoxOffice }
 import ./views/catalog { Catalog }
+import ./views/farewell { Farewell }
 import ./views/itinerary { Itinerary }
 import ./views/masthead { Masthead }
 import ./views/receipt { NightReceipt }
@@ -29,6 +31,7 @@ view Page() {
       </tabs.Tabs>
       <tabs.Panel id="screens">
         match screens.current {
+          :big_top if game.season is :retired => <Farewell/>
           :big_top => <BigTop/>
           :lessons => <School/>
           :new_acts => <Catalog/>
@@ -42,7 +45,9 @@ view Page() {
         receipt={receipt}
         on.close={
           stage.put_receipt_away()
-          if receipt.is_last_night { screens.open(:box_office) }
+          if receipt.is_last_night {
+            screens.open(if game.is_winter { :box_office } else { :big_top })
+          }
         }
       />
     }

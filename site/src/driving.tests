@@ -17,7 +17,9 @@ pub fn set_out(tab: BrowserTab) {
 }
 
 // Cash, fame and takings.
-pub fn standing(tab: BrowserTab) -> List<Text> { tab.texts(css(".masthead dd")) }
+pub fn standing(tab: BrowserTab) -> List<Text> {
+  tab.texts(css(".masthead :is(.cash, .fame, .takings)"))
+}
 
 pub fn note(tab: BrowserTab) -> Text { tab.texts(css(".note")).join("") }
 

@@ -55,6 +55,11 @@ pub fn set_out() {
   play(circus => circus.set_out())
 }
 
+pub fn start_over() {
+  @history.clear()
+  @store.set(Circus(new_seed()))
+}
+
 pub fn set_resting(who: Performer, is_resting: Bool) {
   play(circus => circus.set_resting(who, is_resting))
 }

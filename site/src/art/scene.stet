@@ -3,7 +3,8 @@ import ../rules/acts { Act }
 import ../rules/troupe { Performer }
 import ./big_acts
 import ./paints { cream, gold, ink, red, wood }
-import ./motion { Rock }
+import ./figure { Figure }
+import ./motion { Rock, Toss }
 import ./small_acts
 
 // Any role that `cast` leaves out is drawn as a silhouette.
@@ -78,4 +79,25 @@ pub view Apology() {
       <path d="M-30-11l-18 2 2 10 18-6Z" fill={gold}/>
     </Rock>
   </g>
+}
+
+// The whole company takes a bow.
+pub view CurtainCall() {
+  for i, who in Performer.all key who {
+    <Toss x={i * 80 - 200} dx={0} height={22} seconds={0.7} phase={F64(i) * 0.23}>
+      <Figure who={who} arms={:cheer} legs={:wide}/>
+    </Toss>
+  }
+  for i in 0..36 {
+    <Toss
+      x={i * 97 % 520 - 260}
+      y={-125}
+      dx={12}
+      height={40 + i * 53 % 100}
+      seconds={2.4}
+      phase={F64(i) * 0.37}
+    >
+      <rect width="6" height="4" transform="rotate({i * 40})" fill="hsl({i * 67} 85% 68%)"/>
+    </Toss>
+  }
 }

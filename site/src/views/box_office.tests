@@ -32,7 +32,7 @@ test "the totals, the chart, the training and the ledger agree with the night's 
     "Mabel, strength ★|$150|$6.93|$121.26|3|−$21.81|Not paid off",
     "Pip, aerial ★|$150|$0.00|$0.00|0|−$150.00|Not paid off",
   ]
-  expect tab.count(css(".earned[style*='85%']")) == 1
+  expect tab.count(css(".earned[style*='85.46%']")) == 1
 
   // $500 is 140 high.
   expect tab.texts(css("text.axis")) == ["$0", "$250", "$500"]

@@ -22,9 +22,23 @@
   padding: 0.45rem 1rem;
 }
 
-h1 { margin: 0; font-size: clamp(1.35rem, 4vw, 1.9rem); text-shadow: 2px 2px #6d1216 }
+h1 { margin: 0 auto 0 0; font-size: clamp(1.35rem, 4vw, 1.9rem); text-shadow: 2px 2px #6d1216 }
 h1 small { color: var(--gold); font-size: 0.65em; font-style: italic }
 dl { display: flex; gap: 1.75rem; margin: 0 }
 dl div { display: block }
 dt { color: #ffe2a6; font-size: 0.68rem; letter-spacing: 0.08em; line-height: 1.3; text-transform: uppercase }
 dd { margin: 0; font-size: 1.1rem; font-weight: 700; font-variant-numeric: tabular-nums; line-height: 1.2 }
+
+.goal dd { font-weight: 400 }
+.tools { display: flex }
+.tools button { color: inherit }
+.tools button :global(svg) { color: inherit }
+.tools button:hover { background: #8f1c21 }
+
+@media (width < 62rem) {
+  .masthead > div { column-gap: 0 }
+  h1 { font-size: clamp(1.1rem, 5.2vw, 1.9rem) }
+  dl { order: 1; justify-content: space-between; gap: 0.5rem; width: 100% }
+  dd { font-size: 0.95rem }
+  .tools span { display: none }
+}

@@ -1,5 +1,6 @@
 // The night's accounts, which come up when the curtain falls.
 import widgets/dialog
+import ../game
 import ../rules/show { Show, seats }
 import ../stage { Receipt }
 import ../words { money }
@@ -27,7 +28,11 @@ pub view NightReceipt(receipt: Receipt, on.close) {
     </dl>
     <p class="fame">{fame_news(receipt.fame_gained)}</p>
     <button class="primary" autofocus on.click={on.close()}>
-      if receipt.is_last_night { "See which training paid off" } else { "On to the next town" }
+      match game.season {
+        :touring(_, _) => "On to the next town"
+        :winter(_) => "See which training paid off"
+        :retired => "Take a bow"
+      }
     </button>
   </dialog.AlertDialog>
 }

@@ -71,7 +71,7 @@ fn row_for(position: Int, course: Payoff) -> Row {
 
 // The tours' earnings are laid end to end, and a mark shows where they pass the fees.
 view Repayment(course: Payoff) {
-  fn percent(cents: Int) -> Int { cents * 100 / max(course.earned(), course.fees) }
+  fn percent(cents: Int) -> F64 { F64(cents * 100) / F64(max(course.earned(), course.fees)) }
 
   <span class="repayment">
     <span class="track" aria-hidden="true">

@@ -1,0 +1,61 @@
+import test_tabs { css, wait }
+import ../driving { open_game, set_out, standing }
+import ../rules/circus { Circus, first_cash }
+import ../rules/troupe { Performer }
+
+with test_tabs
+
+// Everybody has rested on every night, so every ticket has been refunded in full.
+fn before_the_last_night() -> Circus {
+  var circus = Circus(1)
+  for night in 0..30 {
+    if circus.is_winter() { circus.set_out() }
+    if night == 29 { break }
+    for who in Performer.all {
+      if not circus.absent().has(who) { circus.set_resting(who, true) }
+    }
+
+    _ = circus.perform()
+  }
+
+  circus
+}
+
+test "the last night leads to the curtain call, and from there to a new circus" {
+  circus = before_the_last_night()
+  expect circus.cash == first_cash and circus.absent() == []
+  tab = open_game(circus)
+  tab.click("Skip to the takings")
+  expect tab.texts(css(".receipt dl div"))
+    == ["358 tickets at $4.00 $1,432.00", "Takings $1,432.00"]
+  tab.click("Take a bow")
+  expect tab.texts(css(".farewell h2")) == ["A Roadside Curiosity"]
+  expect tab.has_text(
+    css(".record"),
+    "gave 12 of the 360 acts that you advertised, and took $1,432.00.",
+  )
+  expect not tab.is_visible("Raise the curtain") and not tab.is_visible("Set out on tour")
+  tab.click("Start a new circus")
+  tab.click("Start afresh")
+  expect standing(tab) == ["$700.00", "0", "$0.00"] and tab.is_visible("Set out on tour")
+}
+
+test "starting over asks first, and stops a show that's under way" {
+  tab = open_game(Circus(1))
+  set_out(tab)
+  tab.click("Start over")
+  tab.click("Cancel")
+  tab.click("Raise the curtain")
+  tab.click("Start over")
+  tab.click("Start afresh")
+  wait(60s)
+  expect standing(tab) == ["$700.00", "0", "$0.00"] and tab.is_visible("Winter quarters")
+}
+
+test "the help opens and closes" {
+  tab = open_game(Circus(1))
+  tab.click("How to play")
+  expect tab.is_visible("Six performers, twelve acts")
+  tab.click("On with the show")
+  expect not tab.is_visible("Six performers, twelve acts")
+}
