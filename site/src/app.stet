@@ -19,6 +19,11 @@ view Page() {
   <div class="page light">
     <Masthead/>
     <main>
+      if game.is_save_unreadable {
+        <p class="alert warning" role="alert">
+          "Your saved circus couldn't be read, so this is a new one."
+        </p>
+      }
       <Itinerary/>
       <tabs.Tabs
         id="screens"

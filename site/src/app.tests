@@ -1,5 +1,7 @@
-import test_tabs { css, open_tab }
-import ./driving { canceled_titles, in_the_ring, ticket, titles }
+import json
+import test_tabs { css, open_blank_tab, open_tab }
+import ./driving { canceled_titles, in_the_ring, open_game, ticket, titles }
+import ./rules/circus { Circus }
 
 with test_tabs
 
@@ -39,4 +41,30 @@ test "a rehearsal without Mabel sends Suki up the rope" {
   expect tab.count(css(".poster .recast")) == 1
   expect tab.texts(css(".company .workload"))
     == ["Off", "4 roles", "4 roles", "4 roles", "4 roles", "4 roles"]
+}
+
+test "a save that breaks the rules is refused, and the page says so" {
+  tab = open_blank_tab()
+  tab.store(:local, "circus", json.encode(Circus(1)).replace("cascade", "ring"))
+  tab.visit("/")
+  expect tab.is_visible("Your saved circus couldn't be read, so this is a new one.")
+  expect titles(tab)[1] == "Three-Ball Cascade"
+}
+
+test "every screen fits a phone" {
+  var circus = Circus(36)
+  circus.teach(:mabel, :strength)
+  circus.set_out()
+  _ = circus.perform()
+  tab = open_game(circus)
+  tab.resize(360, 740)
+  for screen in Screen.all {
+    tab.click(screen.label)
+    expect not tab.overflows_horizontally(css("html"))
+  }
+}
+
+test "nothing that's clicked at random breaks the page" {
+  set_time_limit(120s)
+  open_game(Circus(36)).run_random_steps(150)
 }

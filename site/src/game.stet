@@ -19,6 +19,7 @@ live store = storage.slot("circus", Circus(@first_seed), on.outside_change: @his
 pub live circus = @store.value
 pub live season = @circus.season()
 pub live is_winter = @circus.is_winter()
+pub live is_save_unreadable = @store.is_unreadable
 pub live can_undo = @history.can_undo()
 pub live nights = @circus.nights()
 pub live takings = @nights.sum(night => night.show.takings())

@@ -1,11 +1,14 @@
 .big-top {
   display: grid;
-  grid-template: "ring poster" auto "company poster" 1fr / minmax(0, 1fr) 24rem;
+  grid-template: "ring poster" 1fr "company poster" auto / minmax(0, 1fr) 24rem;
   gap: 0.75rem 1.25rem;
 }
 
 .ring {
   grid-area: ring;
+  display: flex;
+  flex-direction: column;
+  scroll-margin-top: 6.5rem;
   margin: 0;
   overflow: hidden;
   border-radius: 0.75rem;
@@ -14,13 +17,16 @@
 }
 
 /* On a short screen the tent is drawn smaller, and its canvas and stands run on at the sides. */
-.ring :global(.tent) { display: block; width: 100%; max-height: max(17rem, 100dvh - 28.5rem) }
+.ring :global(.tent) { flex: 1 0 auto; width: 100%; height: clamp(15rem, 100dvh - 29.5rem, 28rem) }
+
+.act { animation: enter 0.3s }
+@keyframes enter { from { opacity: 0 } }
 
 figcaption {
   display: flex;
   align-items: center;
   gap: 0.25rem 1.25rem;
-  min-height: 3.5rem;
+  min-height: 3.8rem;
   margin: 0;
   padding: 0.4rem 1rem;
   background: #130f24;
@@ -30,12 +36,14 @@ figcaption {
 
 h2 { margin: 0 auto 0 0; color: var(--gold); font-size: 1.15rem; line-height: 1.1 }
 p { max-width: 32rem; margin: 0 }
-ul { display: flex; flex-wrap: wrap; gap: 0.25rem 1rem; margin: 0; padding: 0; list-style: none }
-li { --portrait: 2rem; display: flex; align-items: center; gap: 0.4rem; margin: 0; line-height: 1.2 }
+ul { display: flex; flex-wrap: wrap; flex: none; max-width: 100%; gap: 0.25rem 1.25rem; margin: 0; padding: 0; list-style: none }
+li { --portrait: 2.3rem; display: flex; align-items: center; gap: 0.4rem; margin: 0; line-height: 1.2 }
 em { color: var(--gold) }
 small { display: block; color: #c9c0dd; font-size: 0.72rem }
 
 @media (width < 62rem) {
   .big-top { grid-template: "ring" "company" "poster" / minmax(0, 1fr) }
-  figcaption { flex-wrap: wrap }
+  .ring :global(.tent) { height: auto; max-height: 24rem }
+  figcaption { flex-wrap: wrap; align-content: start; min-height: 5.5rem }
+  h2 { width: 100%; padding-block: 0.2rem }
 }

@@ -18,11 +18,11 @@ pub view BigTop() {
   live crowd = if stage.is_performing { stage.show.crowd } else { 0 }
 
   <div class="big-top">
-    <figure class="ring">
+    <figure class="ring" id="ring">
       <ManagersNote/>
       if @turn.cast is some(cast) {
         <Tent label="{@turn.act.title}, with {names(cast)}" crowd={@crowd}>
-          <Scene act={@turn.act} cast={cast}/>
+          <g class="act" key={@turn.act}><Scene act={@turn.act} cast={cast}/></g>
         </Tent>
       } else {
         <Tent label="{@turn.act.title} is canceled" crowd={@crowd}><Apology/></Tent>
@@ -49,7 +49,8 @@ view Caption(turn: Turn, usual: [Performer]) {
               if usual.get(i) is some(regular) and regular != who {
                 <em>" in for {regular.label}"</em>
               }
-              <small>"{@roles[i].title} · {requirement(@roles[i])}"</small>
+              <small>{@roles[i].title}</small>
+              <small>{requirement(@roles[i])}</small>
             </div>
           </li>
         }

@@ -23,7 +23,7 @@ live worry = {
   losses =
     Performer.all.map(who => (who, acts_lost_without(who, game.circus.bill, game.circus.troupe)))
   if losses.max_by(it => it.1) is some((who, lost)) and lost > 0 {
-    "If {who.label} needs a night off, we lose {lost.with_noun("act", "acts")}. Rehearse it below, then train an understudy."
+    "If {who.label} needs a night off, we lose {lost.with_noun("act", "acts")}. Rehearse it below, then buy lessons for an understudy."
   } else {
     "Any one of them can take a night off, and all twelve acts go on. Splendid."
   }

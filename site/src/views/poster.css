@@ -16,7 +16,7 @@ button {
   display: flex;
   align-items: center;
   gap: 0.45rem;
-  min-height: 2.2rem;
+  min-height: 2rem;
   padding: 0 0.4rem;
   border-radius: 0.3rem;
   text-align: start;

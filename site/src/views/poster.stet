@@ -28,7 +28,11 @@ view Line(slot: Slot, turn: Turn, is_recast: Bool) {
     class="plain"
     class.canceled={turn.is_canceled()}
     aria-current={if slot == stage.spotlight { "true" } else { "false" }}
-    on.click={stage.spotlight_on(slot)}
+    on.click={
+      stage.spotlight_on(slot)
+      // On a phone the ring is above the poster, and not beside it.
+      Window.scroll_into_view("ring")
+    }
   >
     <span class="number">{slot + 1}</span>
     <span class="title">{turn.act.title}</span>
