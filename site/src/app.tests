@@ -39,6 +39,10 @@ test "a rehearsal without Mabel sends Suki up the rope" {
   expect in_the_ring(tab) == "The Rope Climb, with Suki"
   expect tab.texts(css("figcaption em")) == ["in for Mabel"]
   expect tab.count(css(".poster .recast")) == 1
+
+  // Suki is now the only aerialist, and Odile has no understudy for her three balancing acts.
+  expect tab.texts(css(".company .cover"))[3..]
+    == ["Vital to 4 acts", "Vital to 1 act", "Vital to 3 acts"]
   expect tab.texts(css(".company .workload"))
     == ["Off", "4 roles", "4 roles", "4 roles", "4 roles", "4 roles"]
 }

@@ -14,8 +14,17 @@ pub fn indispensable(act: Act, troupe: Troupe) -> List<Performer> {
   Performer.all.filter(who => not can_stage(act, troupe, [who]))
 }
 
-pub fn acts_lost_without(who: Performer, bill: Bill, troupe: Troupe) -> Int {
-  bill.acts.count(act => not can_stage(act, troupe, [who]))
+// How many acts can go on with this performer and not without, given who else is absent.
+pub fn acts_lost_without(
+  who: Performer,
+  bill: Bill,
+  troupe: Troupe,
+  absent: [Performer] = [],
+) -> Int {
+  others = absent.filter(other => other != who)
+  bill.acts.count(
+    act => can_stage(act, troupe, others) and not can_stage(act, troupe, others + [who])
+  )
 }
 
 // Some roles, and all the people who could fill any of them, of whom there are too few.

@@ -16,7 +16,7 @@ pub view Company() {
 view Member(who: Performer) {
   live is_off = stage.absent.has(who)
   live is_unwell = game.circus.absences.any(it => it.who == who and it.reason != :rest)
-  live lost = acts_lost_without(who, game.circus.bill, game.circus.troupe)
+  live lost = acts_lost_without(who, game.circus.bill, game.circus.troupe, absent: stage.absent)
 
   <li class.off={@is_off}>
     <header>
