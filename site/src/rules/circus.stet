@@ -47,6 +47,10 @@ pub type Circus {
   // Nothing is on the bill without its apparatus.
   // allow(slow-guard): there are twelve acts, and ten pieces of apparatus.
   claim every act in @bill.acts { @owned.has(act.apparatus) }
+  // Until a tour is over, the bill and the price are the ones that were printed as it set out.
+  claim if @tours.last() is some(tour) and tour.evenings.size < nights_per_tour {
+    tour.bill == @bill and tour.troupe == @troupe
+  }
 
 pub Circus is Json
 
@@ -207,7 +211,15 @@ pub fn Circus.town(self) -> Town? {
   towns_of(region)[night]
 }
 
-pub fn Circus.tonight(self) -> Evening? { @evening_in(try @town(), @absent()) }
+pub fn Circus.tonight(self) -> Evening? {
+  claim if result is some(evening) {
+    every who: Performer {
+      evening.absent.has(who) == @absences.any(absence => absence.who == who)
+    }
+  }
+
+  @evening_in(try @town(), @absent())
+}
 
 // Gives tonight's show, banks its takings, and moves on to the next morning.
 pub fn Circus.perform(edit self) -> Show {

@@ -22,9 +22,8 @@ pub fn acts_lost_without(
   absent: [Performer] = [],
 ) -> Int {
   others = absent.filter(other => other != who)
-  bill.acts.count(
-    act => can_stage(act, troupe, others) and not can_stage(act, troupe, others + [who])
-  )
+  all_off = others + [who]
+  bill.acts.count(act => can_stage(act, troupe, others) and not can_stage(act, troupe, all_off))
 }
 
 // Some roles, and all the people who could fill any of them, of whom there are too few.

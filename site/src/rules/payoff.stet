@@ -65,7 +65,7 @@ fn Payoff.add_tour(edit self, tour: Tour, shows: [Show]) {
 
 fn Payoff.add_night(edit self, given: Show, without: Show) {
   claim if given.price == without.price {
-    @earned() - old @earned() == given.takings() - without.takings()
+    @drawn + @refunds_saved == old @drawn + old @refunds_saved + given.takings() - without.takings()
   }
 
   @drawn += (given.crowd - without.crowd) * (without.price - without.refund_each())

@@ -135,7 +135,12 @@ pub fn Show.refund_each(self) -> Int {
 }
 
 pub fn Show.sales(self) -> Int { @crowd * @price }
-pub fn Show.refunds(self) -> Int { @crowd * @refund_each() }
+
+pub fn Show.refunds(self) -> Int {
+  claim result == @crowd * @turns.filter(turn => turn.cast is none).sum(turn => turn.share)
+
+  @crowd * @refund_each()
+}
 
 // What the circus keeps.
 pub fn Show.takings(self) -> Int {

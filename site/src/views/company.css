@@ -39,4 +39,5 @@ button { margin-top: auto }
 @media (width < 46rem) {
   .company { grid-template-columns: repeat(3, minmax(0, 1fr)) }
   li { --portrait: 2.2rem }
+  .risk { font-size: 0.66rem }
 }
