@@ -1,6 +1,6 @@
 import json
 import test_tabs { css, open_blank_tab, open_tab }
-import ./driving { canceled_titles, in_the_ring, open_game, ticket, titles }
+import ./driving { canceled_titles, in_the_ring, note, open_game, ticket, titles }
 import ./rules/circus { Circus }
 
 with test_tabs
@@ -71,4 +71,10 @@ test "every screen fits a phone" {
 test "nothing that's clicked at random breaks the page" {
   set_time_limit(120s)
   open_game(Circus(36)).run_random_steps(150)
+}
+
+test "the first screen gives a goal, and says where the bill is thinnest" {
+  tab = open_tab("/")
+  expect tab.texts(css(".goal dd")) == ["$25,000"]
+  expect note(tab).starts_with("If Bruno needs a night off, we lose 4 acts.")
 }

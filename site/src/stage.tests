@@ -59,6 +59,10 @@ test "whoever was stood down in rehearsal is back for the tour" {
   tab = open_game(Circus(all_fit))
   tab.click("Night off for Bruno")
   tab.click("Set out on tour")
+  expect tab.has_text(
+    css("dialog"),
+    "will cost $4.00, and the towns would think $5.52 fair. You have $700.00",
+  )
   tab.click("Not yet")
   expect tab.is_visible("Winter quarters") and canceled_titles(tab).size == 4
   set_out(tab)
@@ -94,4 +98,18 @@ test "two tabs that watch the same night bank it once" {
   second.click("Raise the curtain")
   wait(60s)
   expect standing(first)[2] == "$356.00" and standing(second)[2] == "$356.00"
+}
+
+test "the more acts are canceled, the cooler the reception" {
+  (name, verdict) = each(
+    ("Mabel", "A standing ovation"),
+    ("Odile", "Warm applause"),
+    ("Pip", "Polite applause"),
+    ("Bruno", "A queue for refunds"),
+  )
+  tab = open_game(Circus(all_fit))
+  set_out(tab)
+  tab.click("Night off for {name}")
+  tab.click("Skip to the takings")
+  expect tab.texts(css(".receipt h2")) == [verdict]
 }

@@ -47,11 +47,35 @@ test "a tour ends in the box office, where a good understudy has paid off" {
   tab = open_game(circus)
   set_out(tab)
   for night in 1..=6 {
-    if night == 2 and tab.is_visible("Night off for Bruno") { tab.click("Night off for Bruno") }
+    if night == 2 { tab.click("Night off for Bruno") }
     tab.click("Skip to the takings")
     tab.click(if night < 6 { "On to the next town" } else { "See which training paid off" })
   }
 
   expect tab.is_visible("Winter quarters") and tab.count(css(".night")) == 6
   expect tab.texts(css(".repayment")) == ["Paid off on tour 1"]
+}
+
+test "over two tours, the ledger repeats each night's receipt" {
+  tab = open_game(Circus(bruno_unwell))
+  var receipts = List<Text>()
+  for night in 0..7 {
+    if night % 6 == 0 { set_out(tab) }
+    tab.click("Skip to the takings")
+    receipts.insert(0, tab.texts(css(".receipt .total dd"))[0])
+    tab.press("escape")
+    if night == 5 {
+      // New lessons and a new price mustn't change the tour that's over.
+      tab.click("Lessons")
+      tab.click("Teach Mabel strength for $150")
+      tab.click("The bill")
+      tab.click(css(".pricing button"))
+    }
+  }
+
+  tab.click("Box office")
+  rows = tab.texts(css(".ledger tbody td")).chunks(8).map(row => (row[1], row[7]))
+  expect rows.map(row => row.1) == receipts
+  expect rows[..3].map(row => row.0) == ["Kipper Bay", "Fenchester", "Nether Mud"]
+  expect tab.attribute(css(".night.tour-2"), "transform") == some("translate(298 150)")
 }

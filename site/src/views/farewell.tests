@@ -34,6 +34,10 @@ test "the last night leads to the curtain call, and from there to a new circus" 
     css(".record"),
     "gave 12 of the 360 acts that you advertised, and took $1,432.00.",
   )
+
+  // The Capital's 358 are the only tickets that weren't refunded in full, at $4 each.
+  refunded = circus.nights().sum(night => night.show.refunds()) / 4_00
+  expect tab.has_text(css(".record"), "You sold {(refunded + 358).with_commas()} tickets")
   expect not tab.is_visible("Raise the curtain") and not tab.is_visible("Set out on tour")
   tab.click("Start a new circus")
   tab.click("Start afresh")
