@@ -27,8 +27,8 @@ These are **proved,** for every troupe, bill and set of absences, whenever the c
 - An act is canceled only if no complete cast can be made from those who are there.
 - The twelve advertised shares add up to the ticket, to the cent. Each ticket is refunded exactly the
   shares of the canceled acts, and a night adds exactly the rest of its sales to the cash.
-- The bill and the price can't change during a tour. No act is on the bill twice, or without its
-  apparatus.
+- During a tour, the bill and the price are always the ones in that tour's record. No act is on the
+  bill twice, or without its apparatus.
 - A lesson adds one star and costs its fee, and apparatus costs its price. If either is refused,
   nothing changes.
 
@@ -36,7 +36,8 @@ These are **only tested:**
 
 - That the stage manager picks the cast with the most star power, and of those the least tired.
 - That each share is within a cent of its act's proportion of the billing.
-- Crowds, fame, who falls ill, the amounts of the fees, and when a purchase is refused.
+- Crowds, fame, who falls ill, the amounts of the fees, and when a purchase or a change to the bill
+  is refused.
 - The advice: who is vital to an act, why an act has no cast, what a lesson would do, and the forecast.
 - The box office. It's proved that a night's "bigger crowds" and "refunds saved" add up to the
   difference in takings between two shows at one price. Staging the right two is only tested.

@@ -15,7 +15,16 @@
 }
 
 /* The look's grays are warmed to suit the paper. */
-.page { --background: var(--sheet); --popover: var(--sheet); --card: var(--sheet); --secondary: #efdfb9; --muted: #efdfb9; --accent: #f5e7c4; --row-background: var(--sheet); --border: var(--rule) }
+.page {
+  --background: var(--sheet);
+  --popover: var(--sheet);
+  --card: var(--sheet);
+  --secondary: #efdfb9;
+  --muted: #efdfb9;
+  --accent: #f5e7c4;
+  --row-background: var(--sheet);
+  --border: var(--rule);
+}
 
 body, .page { min-height: 100dvh; background: var(--paper) }
 h1, h2, h3 { font-family: var(--font-heading); font-weight: 700 }
