@@ -18,3 +18,4 @@ pub fn next_rank(takings: Int) -> Rank? { Rank.all.first_where(rank => rank.taki
 expect rank_for(24_999_99) == :sideshow and next_rank(24_999_99) == some(:favorite)
 expect rank_for(25_000_00) == :favorite and next_rank(25_000_00) == some(:sensation)
 expect rank_for(85_000_00) == :legend and next_rank(85_000_00) is none
+expect Rank.all.map(rank => rank.takings) == [0, 25_000_00, 45_000_00, 65_000_00, 85_000_00]
