@@ -34,13 +34,17 @@ fn play(move: pure fn(edit Circus) fails Refusal) {
   }
 }
 
+// A tab that was asleep may have missed another's saves. Reading the store again clears the history
+// if so, and Undo can't then put back a game from before them.
 fn plan(move: pure fn(edit Circus) fails Refusal) {
+  @store.read_again()
   before = copy @circus
   play(move)
   if @circus != before { @history.record(before) }
 }
 
 pub fn undo_last() {
+  @store.read_again()
   var earlier = copy @circus
   if @history.undo(edit earlier) { @store.set(earlier) }
 }
@@ -51,7 +55,14 @@ pub fn put_on_bill(slot: Slot, act: Act) { plan(circus => circus.put_on_bill(slo
 pub fn move_act(from: Slot, to: Slot) { plan(circus => circus.move_act(from, to)) }
 pub fn set_price(price: Price) { plan(circus => circus.set_price(price)) }
 
-pub fn set_out() {
+// Setting out can't be undone, so it's only done with the circus that the player agreed to.
+pub fn set_out(agreed: Circus) {
+  @store.read_again()
+  if @circus != agreed {
+    toasts.show("Another tab has changed the circus, so have another look.", kind: :warning)
+    return
+  }
+
   @history.clear()
   play(circus => circus.set_out())
 }

@@ -48,7 +48,8 @@ pub view Itinerary() {
 }
 
 fn set_out(region: Region) {
-  detail = "Lessons, apparatus and the bill are then fixed for six nights. A ticket will cost {money(game.circus.bill.price)}, and the towns would think {money(stage.usual_show.worth)} fair. You have {money(game.circus.cash)} unspent."
+  circus = copy game.circus
+  detail = "Lessons, apparatus and the bill are then fixed for six nights. A ticket will cost {money(circus.bill.price)}, and the towns would think {money(stage.usual_show.worth)} fair. You have {money(circus.cash)} unspent."
   if await dialog.confirm(
     "Set out for {region.label}?",
     detail: detail,
@@ -56,7 +57,7 @@ fn set_out(region: Region) {
     decline: "Not yet",
   ) {
     stage.clear()
-    game.set_out()
+    game.set_out(circus)
     screens.open(:big_top)
   }
 }

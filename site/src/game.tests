@@ -1,0 +1,75 @@
+// A tab that's frozen, or in the back/forward cache, doesn't hear of what other tabs save.
+import json
+import test_tabs { BrowserTab, css }
+import ./driving { open_game, standing }
+
+with test_tabs
+
+fn saved(tab: BrowserTab) -> Circus {
+  json.try_decode<Circus>(tab.stored(:local, "circus") else "") else panic("no game is saved")
+}
+
+fn save_unheard(tab: BrowserTab, circus: Circus) {
+  tab.store(:local, "circus", json.encode(circus), is_heard: false)
+}
+
+test "Undo doesn't erase nights that were played while the tab was asleep" {
+  tab = open_game(Circus(1))
+  tab.click("Lessons")
+  tab.click("Teach Mabel strength for $150")
+  var elsewhere = saved(tab)
+  elsewhere.set_out()
+  _ = elsewhere.perform()
+  save_unheard(tab, elsewhere)
+  tab.click("Undo")
+  expect saved(tab) == elsewhere
+  expect tab.texts(css("[aria-current=step] b")) == ["Eelby"]
+}
+
+test "Undo takes back this tab's lesson, and not one that was bought while it was asleep" {
+  tab = open_game(Circus(1))
+  tab.click("Lessons")
+  tab.click("Teach Suki magic for $150")
+  var elsewhere = saved(tab)
+  elsewhere.teach(:pip, :magic)
+  save_unheard(tab, elsewhere)
+  tab.click("Teach Mabel strength for $150")
+  expect standing(tab)[0] == "$250.00"
+  tab.click("Undo")
+  expect saved(tab) == elsewhere and tab.is_disabled("Undo")
+}
+
+test "a tab that has slept through setting out can't buy a lesson, and says why" {
+  tab = open_game(Circus(1))
+  tab.click("Lessons")
+  var elsewhere = Circus(1)
+  elsewhere.set_out()
+  save_unheard(tab, elsewhere)
+  tab.click("Teach Mabel strength for $150")
+  expect saved(tab) == elsewhere
+  expect tab.is_visible("That has to wait for winter quarters.")
+}
+
+test "a tab that has slept through a night doesn't give it again, or give the next unseen" {
+  tab = open_game(Circus(1))
+  driving.set_out(tab)
+  var elsewhere = saved(tab)
+  _ = elsewhere.perform()
+  save_unheard(tab, elsewhere)
+  tab.click("Skip to the takings")
+  expect saved(tab) == elsewhere and tab.count(css(".receipt")) == 0
+  expect standing(tab) == ["$1,056.00", "2", "$356.00"]
+}
+
+test "a tab doesn't set out at a price other than the one that it asked about" {
+  tab = open_game(Circus(1))
+  tab.click("Set out on tour")
+  var elsewhere = Circus(1)
+  elsewhere.set_price(50_00)
+  tab.store(:local, "circus", json.encode(elsewhere), is_heard: each(true, false))
+  tab.click("Print the posters")
+  expect saved(tab) == elsewhere
+  expect tab.is_visible("Another tab has changed the circus, so have another look.")
+  driving.set_out(tab)
+  expect saved(tab).tours.map(tour => tour.bill.price) == [50_00]
+}
