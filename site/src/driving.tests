@@ -11,6 +11,10 @@ pub fn open_game(circus: Circus) -> BrowserTab {
   tab
 }
 
+pub fn saved(tab: BrowserTab) -> Circus {
+  json.try_decode<Circus>(tab.stored(:local, "circus") else "") else panic("no game is saved")
+}
+
 pub fn set_out(tab: BrowserTab) {
   tab.click("Set out on tour")
   tab.click("Print the posters")

@@ -1,13 +1,9 @@
 // A tab that's frozen, or in the back/forward cache, doesn't hear of what other tabs save.
 import json
 import test_tabs { BrowserTab, css }
-import ./driving { open_game, standing }
+import ./driving { open_game, saved, standing }
 
 with test_tabs
-
-fn saved(tab: BrowserTab) -> Circus {
-  json.try_decode<Circus>(tab.stored(:local, "circus") else "") else panic("no game is saved")
-}
 
 fn save_unheard(tab: BrowserTab, circus: Circus) {
   tab.store(:local, "circus", json.encode(circus), is_heard: false)

@@ -1,5 +1,6 @@
 import test_tabs { css, open_tab, wait }
-import ./driving { canceled_titles, in_the_ring, note, open_game, set_out, standing }
+import ./driving { canceled_titles, in_the_ring, note, open_game, saved, set_out, standing }
+import ./rules/absences { unwell }
 
 with test_tabs
 
@@ -53,6 +54,23 @@ test "a night off recasts the show, and clears the performer's strain" {
   expect note(tab) == "Pip is resting. I've recast 2 acts, but have to cancel 2."
   expect canceled_titles(tab) == ["Custard Pies", "Tug of War"]
   expect tab.texts(css(".risk"))[2] == "4% risk tomorrow"
+}
+
+test "the risks that the page shows are the ones that the next morning is drawn with" {
+  tab = open_game(Circus(bruno_unwell))
+  set_out(tab)
+  for night in 1..=5 {
+    if night == 3 { tab.click("Night off for Kofi") }
+    shown = tab.texts(css(".risk"))
+    tab.click("Skip to the takings")
+    tab.press("escape")
+    circus = saved(tab)
+    expect shown == circus.strains.map(strain => "{strain}% risk tomorrow")
+    expect circus.absences == unwell(bruno_unwell, night, circus.strains)
+  }
+
+  // After the last night comes the winter.
+  expect tab.count(css(".risk")) == 0
 }
 
 test "whoever was stood down in rehearsal is back for the tour" {

@@ -25,6 +25,14 @@ pub const rested: Strains = [rested_strain; 6]
 
 // Every role adds strain, and a night off takes it all away.
 pub fn strains_after(before: Strains, show: Show, absent: [Performer]) -> Strains {
+  claim every who: Performer {
+    if absent.has(who) {
+      result[Int(who)] == 4
+    } else {
+      result[Int(who)] == min(before[Int(who)] + 2 * show.roles_played(who), 100)
+    }
+  }
+
   var strains = rested
   for who in Performer.all {
     if absent.has(who) { continue }
@@ -36,6 +44,9 @@ pub fn strains_after(before: Strains, show: Show, absent: [Performer]) -> Strain
 
 // The luck of each morning is fixed by the seed, so reloading the page cures nobody.
 pub fn unwell(seed: u32, night: Int, strains: Strains) -> List<Absence> {
+  claim result.size <= 2
+  claim every absence in result { absence.reason != :rest and strains[Int(absence.who)] > 0 }
+
   var luck = random.stream(seed, night), absences = List<Absence>()
   for who in Performer.all {
     reason = ailments[luck.below(ailments.size)]

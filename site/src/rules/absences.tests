@@ -19,3 +19,10 @@ test "no more than two are ever unwell at once" (seed: u32) {
   absences = unwell(seed, 0, [100; 6])
   expect absences.size == 2 and absences[0].who != absences[1].who
 }
+
+test "when too many are at risk, nobody is spared more often than the rest" {
+  mornings = List.filled_by(1200, night => unwell(7, night, [100; 6]))
+  for who in Performer.all {
+    expect 350 < mornings.count(absences => absences.any(it => it.who == who)) < 450
+  }
+}

@@ -176,10 +176,17 @@ pub fn Circus.set_price(edit self, price: Price) {
 }
 
 pub fn Circus.set_out(edit self) {
+  claim if succeeds { @has_woken_up() }
+
   :winter(region) = @season() else fail Refusal.not_in_winter
   @tours.push(Tour { region, troupe: @troupe, bill: @bill, evenings: [] })
   @pupils.clear()
   @wake_up()
+}
+
+// Who's off is decided by this morning's luck and by the strains, which were last night's risks.
+spec fn Circus.has_woken_up(self) -> Bool {
+  @absences == unwell(@seed, @tours.sum(tour => tour.evenings.size), @strains)
 }
 
 fn Circus.wake_up(edit self) {
@@ -230,6 +237,15 @@ pub fn Circus.perform(edit self) -> Show {
 
   claim if succeeds {
     @cash == old @cash + result.crowd * (@bill.price - result.refund_each())
+  }
+
+  // Strain builds up from night to night, and neither it nor an ailment lasts through the winter.
+  claim if succeeds and @season() is :touring(_, _) {
+    @strains == strains_after(old @strains, result, old @absent()) and @has_woken_up()
+  }
+
+  claim if succeeds and @season() is not :touring(_, _) {
+    @strains == rested and @absences.is_empty()
   }
 
   evening = @tonight() else fail Refusal.not_on_tour

@@ -51,6 +51,30 @@ test "somebody who's resting can be called back, but not somebody who's unwell" 
   expect circus.absent() == [:bruno]
 }
 
+test "last night's risks decide who wakes up unwell" (seed: u32) {
+  var circus = Circus(seed)
+  circus.set_out()
+
+  // With their colleagues off, Bruno and Kofi each still have an act to themselves.
+  circus.absences = []
+  circus.strains = [0, 98, 0, 0, 98, 0]
+  for who in [Performer.mabel, :pip, :odile, :suki] { circus.set_resting(who, true) }
+  _ = circus.perform()
+  expect circus.strains == [4, 100, 4, 4, 100, 4]
+
+  // A rested colleague may be unlucky too, and take one of the two places.
+  expect circus.absences.size == 2
+}
+
+test "a winter rests everybody" (seed: u32) {
+  var circus = Circus(seed)
+  circus.set_out()
+  for _ in 0..5 { _ = circus.perform() }
+  expect circus.strains != [4; 6]
+  _ = circus.perform()
+  expect circus.strains == [4; 6] and circus.absent() == []
+}
+
 test "the circus retires after five tours" {
   var circus = Circus(1)
   for _ in 0..5 {
