@@ -51,6 +51,12 @@ pub type Circus {
   claim if @tours.last() is some(tour) and tour.evenings.size < nights_per_tour {
     tour.bill == @bill and tour.troupe == @troupe
   }
+  // Whoever is unwell stays off until the night is over, whatever move is made.
+  claim every pub method except [perform] {
+    if old @season() is :touring(_, _) {
+      every absence in old @absences { absence.reason == :rest or @absences.has(absence) }
+    }
+  }
 
 pub Circus is Json
 
@@ -193,10 +199,27 @@ fn Circus.wake_up(edit self) {
   @absences = unwell(@seed, @tours.sum(tour => tour.evenings.size), @strains)
 }
 
-pub fn Circus.absent(self) -> List<Performer> { @absences.map(absence => absence.who) }
+pub fn Circus.absent(self) -> List<Performer> {
+  claim every who: Performer {
+    result.has(who) == @absences.any(absence => absence.who == who)
+  }
+
+  @absences.map(absence => absence.who)
+}
 
 // Gives somebody tonight off, or calls them back. Nobody who's unwell can be called back.
 pub fn Circus.set_resting(edit self, who: Performer, is_resting: Bool) {
+  spec is_unwell = any absence in old @absences { absence.who == who and absence.reason != :rest }
+  claim succeeds == (old @season() is :touring(_, _) and not is_unwell)
+  claim if fails { identical(self, old self) }
+  claim if succeeds { @absent().has(who) == is_resting }
+  claim if succeeds and is_resting { @absences.has(Absence { who, reason: :rest }) }
+  claim every other: Absence {
+    if other.who != who { @absences.has(other) == old @absences.has(other) }
+  }
+
+  claim identical(self, Circus { ..old self, absences: @absences })
+
   if @season() is not :touring(_, _) { fail Refusal.not_on_tour }
   if @absences.any(it => it.who == who and it.reason != :rest) { fail Refusal.unwell }
   @absences.retain(it => it.who != who)
@@ -237,6 +260,13 @@ pub fn Circus.perform(edit self) -> Show {
 
   claim if succeeds {
     @cash == old @cash + result.crowd * (@bill.price - result.refund_each())
+  }
+
+  // Nobody goes on during their night off.
+  claim if succeeds {
+    every turn in result.turns {
+      every absence in old @absences { not (turn.cast is some(cast) and cast.has(absence.who)) }
+    }
   }
 
   // Strain builds up from night to night, and neither it nor an ailment lasts through the winter.
