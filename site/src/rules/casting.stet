@@ -36,19 +36,26 @@ fn all_casts(roles: [Role], troupe: Troupe, absent: [Performer]) -> List<List<Pe
     if is_cast(cast, roles, troupe, absent) { result.has(cast) }
   }
 
-  last = roles.last() else return [[]]
-  earlier_roles = roles[..roles.size - 1]
-  partial_casts = all_casts(earlier_roles, troupe, absent)
-  casts = partial_casts.flat_map(others => completions(others, last, troupe, absent))
+  var casts: List<List<Performer>> = [[]]
+  for at, role in roles {
+    invariant every cast in casts { is_cast(cast, roles[..at], troupe, absent) }
+    invariant every cast: List<Performer> {
+      if is_cast(cast, roles[..at], troupe, absent) { casts.has(cast) }
+    }
 
-  // Any cast is a cast of the earlier roles, with one more performer on the end.
-  prove every cast: List<Performer> {
-    if is_cast(cast, roles, troupe, absent) { casts.has(cast) }
-  } by {
-    spec others = cast[..cast.size - 1]
-    prove is_cast(others, earlier_roles, troupe, absent)
-    prove partial_casts.has(others)
-    prove completions(others, last, troupe, absent).has(cast)
+    longer = casts.flat_map(others => completions(others, role, troupe, absent))
+
+    // Any cast is a cast of the earlier roles, with one more performer on the end.
+    prove every cast: List<Performer> {
+      if is_cast(cast, roles[..at + 1], troupe, absent) { longer.has(cast) }
+    } by {
+      spec others = cast[..cast.size - 1]
+      prove is_cast(others, roles[..at], troupe, absent)
+      prove casts.has(others)
+      prove completions(others, role, troupe, absent).has(cast)
+    }
+
+    casts = longer
   }
 
   casts
@@ -73,6 +80,10 @@ pub table flair(level: Level) -> Int {
 }
 
 pub fn star_power(cast: [Performer], roles: [Role], troupe: Troupe) -> Int {
+  require cast.size == roles.size
+  claim never panics
+  claim 0 <= result <= 25 * roles.size
+
   var total = 0
   for i, who in cast { total += flair(troupe.level(who, roles[i].skill)) }
   total

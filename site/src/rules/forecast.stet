@@ -1,11 +1,11 @@
 // What a ticket price would bring in on a tour, if everybody stayed fit and fame stayed as it is.
 import ./bill { Price }
 import ./route { Region, towns_of }
-import ./show { Fame, crowd_for }
+import ./show { Fame, Worth, crowd_for }
 
 pub data Forecast { tickets: Int, sales: Int }
 
-pub fn forecast(price: Price, worth: Int, region: Region, fame: Fame) -> Forecast {
+pub fn forecast(price: Price, worth: Worth, region: Region, fame: Fame) -> Forecast {
   tickets = towns_of(region).sum(town => crowd_for(price, worth, town.turnout, fame))
   Forecast { tickets, sales: tickets * price }
 }

@@ -13,6 +13,9 @@ pub type Crowd = Int where 0 <= it <= seats
 // Fame is the percentage by which word of mouth swells a town's turnout.
 pub type Fame = Int where 0 <= it <= top_fame
 
+// The price that a town thinks fair for a ticket. It's proved that no show is worth more than this.
+pub type Worth = Int where 1 <= it <= 200_00
+
 // All that decides a night's show, apart from the troupe and the bill.
 pub data Evening {
   turnout: Turnout,
@@ -27,17 +30,18 @@ pub data Turn { act: Act, share: Size, cast: List<Performer>? }
 
 pub fn Turn.is_canceled(self) -> Bool { @cast is none }
 
-// `worth` is the price that the town thinks fair for a ticket.
 pub type Show {
   pub readonly turns: List<Turn>,
   pub readonly price: Price,
-  pub readonly worth: Int,
+  pub readonly worth: Worth,
   pub readonly crowd: Crowd,
 }
   claim @turns.size == bill_size
   claim @turns.sum(turn => turn.share) == @price
 
 pub fn Show.new(troupe: Troupe, bill: Bill, evening: Evening) -> Show {
+  claim terminates
+  claim never panics
   claim result.price == bill.price
   claim every slot in 0..bill_size {
     result.turns[slot].act == bill.acts[slot] and result.turns[slot].share == bill.shares()[slot]
@@ -64,7 +68,9 @@ pub fn Show.new(troupe: Troupe, bill: Bill, evening: Evening) -> Show {
     turns.push(Turn { act, share, cast })
   }
 
-  worth = poster_appeal(bill, evening.taste) + turns.sum(turn => turn.star_power(troupe))
+  stars = turns.sum(turn => turn.star_power(troupe))
+  prove 0 <= stars <= bill_size * 100
+  worth = poster_appeal(bill, evening.taste) + stars
   Show {
     turns,
     price: bill.price,
@@ -74,6 +80,10 @@ pub fn Show.new(troupe: Troupe, bill: Bill, evening: Evening) -> Show {
 }
 
 pub fn Turn.star_power(self, troupe: Troupe) -> Int {
+  require if @cast is some(cast) { cast.size == roles_of(@act).size }
+  claim never panics
+  claim 0 <= result <= 100
+
   cast = @cast else return 0
   star_power(cast, roles_of(@act), troupe)
 }
@@ -81,6 +91,8 @@ pub fn Turn.star_power(self, troupe: Troupe) -> Int {
 // People come for what's on the poster, so an act counts here even if it's then canceled. One
 // that's to the region's taste counts half as much again.
 fn poster_appeal(bill: Bill, taste: Skill) -> Int {
+  claim bill_size <= result <= bill_size * 1500
+
   var appeal = 0
   for slot, act in bill.acts {
     billing = bill.billing(slot)
@@ -92,8 +104,8 @@ fn poster_appeal(bill: Bill, taste: Skill) -> Int {
 
 // At a fair price the usual number come. Twice as many would come for nothing, and nobody for
 // double.
-pub fn crowd_for(price: Price, worth: Int, turnout: Turnout, fame: Fame) -> Crowd {
-  require worth > 0
+pub fn crowd_for(price: Price, worth: Worth, turnout: Turnout, fame: Fame) -> Crowd {
+  claim never panics
 
   (turnout * (100 + fame) * (2 * worth - price) / (100 * worth)).clamp(0, seats)
 }
