@@ -32,6 +32,15 @@ pub fn Tour.shows(self) -> List<Show> { @evenings.map(evening => Show(@troupe, @
 
 pub data Night { region: Region, town: Town, absent: List<Performer>, show: Show }
 
+fn Tour.nights(self) -> List<Night> {
+  List.filled_by(@evenings.size, i => Night {
+    region: @region,
+    town: towns_of(@region)[i],
+    absent: @evenings[i].absent,
+    show: Show(@troupe, @bill, @evenings[i]),
+  })
+}
+
 pub type Circus {
   seed: u32,
   pub readonly cash: Size,
@@ -57,6 +66,9 @@ pub type Circus {
       every absence in old @absences { absence.reason == :rest or @absences.has(absence) }
     }
   }
+  // Only giving a show changes the ledger, and only setting out adds a tour to it.
+  claim every pub method except [perform] { @nights() == old @nights() }
+  claim every pub method except [set_out, perform] { @tours == old @tours }
 
 pub Circus is Json
 
@@ -75,18 +87,10 @@ pub fn Circus.new(seed: u32) -> Circus {
   }
 }
 
-// Every night that has been played, in order.
-pub fn Circus.nights(self) -> List<Night> {
-  var nights = List<Night>()
-  for tour in @tours {
-    for i, show in tour.shows() {
-      town = towns_of(tour.region)[i]
-      nights.push(Night { region: tour.region, town, absent: tour.evenings[i].absent, show })
-    }
-  }
+// Every night that has been played, in order. The ledger and the score are read from this.
+pub fn Circus.nights(self) -> List<Night> { nights_of(@tours) }
 
-  nights
-}
+fn nights_of(tours: [Tour]) -> List<Night> { tours.flat_map(tour => tour.nights()) }
 
 // `night` counts from 0.
 pub type Season = winter(Region) | touring(region: Region, night: Int) | retired
@@ -182,6 +186,11 @@ pub fn Circus.set_price(edit self, price: Price) {
 }
 
 pub fn Circus.set_out(edit self) {
+  claim if succeeds {
+    @tours
+      == old @tours + [Tour { region: old @region(), troupe: @troupe, bill: @bill, evenings: [] }]
+  }
+
   claim if succeeds { @has_woken_up() }
 
   :winter(region) = @season() else fail Refusal.not_in_winter
@@ -196,6 +205,8 @@ spec fn Circus.has_woken_up(self) -> Bool {
 }
 
 fn Circus.wake_up(edit self) {
+  claim @has_woken_up() and identical(self, Circus { ..old self, absences: @absences })
+
   @absences = unwell(@seed, @tours.sum(tour => tour.evenings.size), @strains)
 }
 
@@ -248,11 +259,20 @@ pub fn Circus.tonight(self) -> Evening? {
     }
   }
 
+  claim if result is some(evening) {
+    @season() is :touring(region, night)
+      and evening.turnout == towns_of(region)[night].turnout
+      and evening.taste == region.taste
+      and evening.fame == @fame
+      and evening.strains == @strains
+  }
+
   @evening_in(try @town(), @absent())
 }
 
 // Gives tonight's show, banks its takings, and moves on to the next morning.
 pub fn Circus.perform(edit self) -> Show {
+  claim succeeds == (old @season() is :touring(_, _))
   claim if fails { identical(self, old self) }
   claim if succeeds {
     (old self).tonight() is some(evening) and result == Show(@troupe, @bill, evening)
@@ -260,6 +280,22 @@ pub fn Circus.perform(edit self) -> Show {
 
   claim if succeeds {
     @cash == old @cash + result.crowd * (@bill.price - result.refund_each())
+  }
+
+  claim if succeeds { @fame == result.fame_after(old @fame) }
+  claim @troupe == old @troupe and @bill == old @bill and @owned == old @owned
+
+  // The night that's recorded is the one that was given, and the earlier ones stay as they were.
+  claim if succeeds {
+    (old self).tonight() is some(evening) and is_one_night_later(@tours, old @tours, evening)
+  }
+
+  // So the ledger, which stages it again from that record, gains just this show.
+  claim if succeeds {
+    (old self).town() is some(town)
+      and @nights()
+        == old @nights()
+          + [Night { region: old @region(), town, absent: old @absent(), show: result }]
   }
 
   // Nobody goes on during their night off.
@@ -283,7 +319,9 @@ pub fn Circus.perform(edit self) -> Show {
   @cash += show.takings()
   @fame = show.fame_after(@fame)
   @strains = strains_after(@strains, show, evening.absent)
+  spec recorded = evening
   @tours[@tours.size - 1].evenings.push(evening)
+  proof ledger_gains_the_night(@tours, old @tours, recorded)
   if @season() is :touring(_, _) { @wake_up() } else { @go_home() }
   show
 }
@@ -291,4 +329,37 @@ pub fn Circus.perform(edit self) -> Show {
 fn Circus.go_home(edit self) {
   @strains = rested
   @absences = []
+}
+
+// The last tour has one more evening, and nothing else is different.
+spec fn is_one_night_later(after: [Tour], before: [Tour], evening: Evening) -> Bool {
+  last = before.size - 1
+  last >= 0
+    and after.size == before.size
+    and after[..last] == before[..last]
+    and after[last].region == before[last].region
+    and after[last].troupe == before[last].troupe
+    and after[last].bill == before[last].bill
+    and after[last].evenings == before[last].evenings + [evening]
+}
+
+proof fn ledger_gains_the_night(after: [Tour], before: [Tour], evening: Evening) {
+  require is_one_night_later(after, before, evening)
+
+  spec tour = before[before.size - 1]
+  claim nights_of(after)
+    == nights_of(before) + [
+      Night {
+        region: tour.region,
+        town: towns_of(tour.region)[tour.evenings.size],
+        absent: evening.absent,
+        show: Show(tour.troupe, tour.bill, evening),
+      },
+    ]
+
+  spec last = before.size - 1
+  prove after[last].nights() == tour.nights() + [after[last].nights()[tour.evenings.size]]
+  prove nights_of(before) == nights_of(before[..last]) + tour.nights()
+  prove nights_of(after) == nights_of(after[..last]) + after[last].nights()
+  prove nights_of(after[..last]) == nights_of(before[..last])
 }
