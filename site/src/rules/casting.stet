@@ -20,6 +20,10 @@ pub spec fn is_cast(cast: [Performer], roles: [Role], troupe: Troupe, absent: [P
     }
 }
 
+pub spec fn has_cast(roles: [Role], troupe: Troupe, absent: [Performer]) -> Bool {
+  any cast: List<Performer> { is_cast(cast, roles, troupe, absent) }
+}
+
 pub fn Role.candidates(self, troupe: Troupe, absent: [Performer]) -> List<Performer> {
   claim every who: Performer {
     result.has(who) == (troupe.level(who, @skill) >= @level and not absent.has(who))

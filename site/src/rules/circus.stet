@@ -3,8 +3,8 @@
 import json { Json }
 import ./absences { Absence, rested, strains_after, unwell }
 import ./acts { Act, Apparatus, roles_of }
-import ./bill { Bill, Price, Slot }
-import ./casting { Strains, best_cast }
+import ./bill { Bill, Price, Slot, bill_size }
+import ./casting { Strains, best_cast, has_cast }
 import ./lessons { fee, lessons_per_winter }
 import ./route { Region, Town, nights_per_tour, towns_of }
 import ./show { Evening, Fame, Show }
@@ -60,6 +60,23 @@ pub type Circus {
   claim if @tours.last() is some(tour) and tour.evenings.size < nights_per_tour {
     tour.bill == @bill and tour.troupe == @troupe
   }
+  // A move that's refused changes nothing.
+  claim every pub method {
+    if fails { identical(self, old self) }
+  }
+  // Cash is only earned by a show, and only spent on lessons and apparatus.
+  claim every pub method except [perform, teach, buy] { @cash == old @cash }
+  // What's been bought is never lost.
+  claim every pub method {
+    (every apparatus in old @owned { @owned.has(apparatus) }) and every who: Performer {
+      every skill: Skill { @troupe.level(who, skill) >= old @troupe.level(who, skill) }
+    }
+  }
+  // The full company can always give the whole bill, so only an absence ever cancels an act.
+  claim every pub method {
+    if can_give(old @bill, old @troupe) { can_give(@bill, @troupe) }
+  }
+
   // Whoever is unwell stays off until the night is over, whatever move is made.
   claim every pub method except [perform] {
     if old @season() is :touring(_, _) {
@@ -71,6 +88,10 @@ pub type Circus {
   claim every pub method except [set_out, perform] { @tours == old @tours }
 
 pub Circus is Json
+
+spec fn can_give(bill: Bill, troupe: Troupe) -> Bool {
+  every act in bill.acts { has_cast(roles_of(act), troupe, []) }
+}
 
 pub fn Circus.new(seed: u32) -> Circus {
   Circus {
@@ -130,11 +151,25 @@ pub fn Circus.why_not_teach(self, who: Performer, skill: Skill) -> Refusal? {
 }
 
 pub fn Circus.teach(edit self, who: Performer, skill: Skill) {
-  claim if fails { identical(self, old self) }
+  spec had = old @troupe.level(who, skill)
+  claim succeeds
+    == (old @is_winter()
+      and had < 3
+      and old @pupils.count_of(who) < 2
+      and old @cash >= fee(who, skill, had + 1))
   claim if succeeds {
-    @troupe.level(who, skill) == old @troupe.level(who, skill) + 1
-      and @cash == old @cash - fee(who, skill, @troupe.level(who, skill))
+    @troupe.level(who, skill) == had + 1
+      and @cash == old @cash - fee(who, skill, had + 1)
+      and @pupils == old @pupils + [who]
   }
+
+  claim every other: Performer {
+    every art: Skill {
+      (other == who and art == skill) or @troupe.level(other, art) == old @troupe.level(other, art)
+    }
+  }
+
+  claim identical(self, Circus { ..old self, troupe: @troupe, cash: @cash, pupils: @pupils })
 
   refuse_if(@why_not_teach(who, skill))
   level = @troupe.level(who, skill) + 1
@@ -151,10 +186,13 @@ pub fn Circus.why_not_buy(self, apparatus: Apparatus) -> Refusal? {
 }
 
 pub fn Circus.buy(edit self, apparatus: Apparatus) {
-  claim if fails { identical(self, old self) }
+  claim succeeds
+    == (old @is_winter() and not old @owned.has(apparatus) and old @cash >= apparatus.price)
   claim if succeeds {
     @owned == old @owned + [apparatus] and @cash == old @cash - apparatus.price
   }
+
+  claim identical(self, Circus { ..old self, owned: @owned, cash: @cash })
 
   refuse_if(@why_not_buy(apparatus))
   @owned.push(apparatus)
@@ -171,21 +209,42 @@ pub fn Circus.why_not_bill(self, act: Act) -> Refusal? {
 }
 
 pub fn Circus.put_on_bill(edit self, slot: Slot, act: Act) {
+  claim succeeds
+    == (old @is_winter()
+      and not old @bill.acts.has(act)
+      and @owned.has(act.apparatus)
+      and has_cast(roles_of(act), @troupe, []))
+  claim if succeeds { @bill.acts[slot] == act }
+  claim every other in 0..bill_size { other == slot or @bill.acts[other] == old @bill.acts[other] }
+  claim @bill.price == old @bill.price and identical(self, Circus { ..old self, bill: @bill })
+
   refuse_if(@why_not_bill(act))
   _ = @bill.replace(slot, act)
 }
 
 pub fn Circus.move_act(edit self, from: Slot, to: Slot) {
+  claim succeeds == old @is_winter()
+  claim if succeeds { @bill.acts[to] == old @bill.acts[from] }
+  claim every act in @bill.acts { old @bill.acts.has(act) }
+  claim @bill.price == old @bill.price and identical(self, Circus { ..old self, bill: @bill })
+
   if not @is_winter() { fail Refusal.not_in_winter }
   @bill.move(from, to)
 }
 
 pub fn Circus.set_price(edit self, price: Price) {
+  claim succeeds == old @is_winter()
+  claim if succeeds { @bill.price == price }
+  claim @bill.acts == old @bill.acts and identical(self, Circus { ..old self, bill: @bill })
+
   if not @is_winter() { fail Refusal.not_in_winter }
   @bill.price = price
 }
 
 pub fn Circus.set_out(edit self) {
+  claim succeeds == old @is_winter()
+  claim if succeeds { @pupils.is_empty() }
+  claim identical(self, Circus { ..old self, tours: @tours, pupils: @pupils, absences: @absences })
   claim if succeeds {
     @tours
       == old @tours + [Tour { region: old @region(), troupe: @troupe, bill: @bill, evenings: [] }]
@@ -222,7 +281,6 @@ pub fn Circus.absent(self) -> List<Performer> {
 pub fn Circus.set_resting(edit self, who: Performer, is_resting: Bool) {
   spec is_unwell = any absence in old @absences { absence.who == who and absence.reason != :rest }
   claim succeeds == (old @season() is :touring(_, _) and not is_unwell)
-  claim if fails { identical(self, old self) }
   claim if succeeds { @absent().has(who) == is_resting }
   claim if succeeds and is_resting { @absences.has(Absence { who, reason: :rest }) }
   claim every other: Absence {
@@ -273,7 +331,6 @@ pub fn Circus.tonight(self) -> Evening? {
 // Gives tonight's show, banks its takings, and moves on to the next morning.
 pub fn Circus.perform(edit self) -> Show {
   claim succeeds == (old @season() is :touring(_, _))
-  claim if fails { identical(self, old self) }
   claim if succeeds {
     (old self).tonight() is some(evening) and result == Show(@troupe, @bill, evening)
   }

@@ -15,3 +15,6 @@ table full_fee(level: Level) -> Size {
 pub fn fee(who: Performer, skill: Skill, level: Level) -> Size {
   if skill == who.gift { full_fee(level) * 2 / 3 } else { full_fee(level) }
 }
+
+expect [1, 2, 3].map(level => fee(:mabel, :magic, level)) == [150_00, 450_00, 1_200_00]
+expect fee(:mabel, :aerial, 3) == 800_00 and fee(:mabel, :balance, 2) == 450_00
