@@ -70,8 +70,17 @@ pub fn Bill.billing(self, slot: Slot) -> Int {
 pub fn Bill.shares(self) -> List<Size> {
   claim result.size == bill_size
   claim result.sum() == @price
+  spec whole = range_list(0, bill_size).sum(slot => @billing(slot))
+  claim every slot in 0..bill_size {
+    is_within_a_cent(result[slot], @price, @billing(slot), whole)
+  }
 
   apportion(@price, List.filled_by(bill_size, slot => @billing(slot)))
+}
+
+// Whether `part` is less than a cent from the fraction `weight / whole` of an amount.
+spec fn is_within_a_cent(part: Int, amount: Int, weight: Int, whole: Int) -> Bool {
+  (part - 1) * whole < amount * weight < (part + 1) * whole
 }
 
 // Splits an amount in proportion to the weights. What's lost by rounding one part down is carried
@@ -80,11 +89,15 @@ fn apportion(amount: Price, weights: [Int]) -> List<Size> {
   proved require not weights.is_empty() and every weight in weights { weight >= 1 }
   claim result.size == weights.size
   claim result.sum() == amount
+  claim every i in 0..weights.size {
+    is_within_a_cent(result[i], amount, weights[i], weights.sum())
+  }
 
   whole = weights.sum()
   var parts = List<Size>(), carry = 0
   for at, weight in weights {
     invariant 0 <= carry < whole and parts.sum() * whole + carry == amount * weights[..at].sum()
+    invariant every i in 0..at { is_within_a_cent(parts[i], amount, weights[i], whole) }
 
     due = amount * weight + carry
     parts.push(due / whole)

@@ -87,6 +87,7 @@ pub fn star_power(cast: [Performer], roles: [Role], troupe: Troupe) -> Int {
   require cast.size == roles.size
   claim never panics
   claim 0 <= result <= 25 * roles.size
+  claim result == range_list(0, cast.size).sum(i => flair(troupe.level(cast[i], roles[i].skill)))
 
   var total = 0
   for i, who in cast { total += flair(troupe.level(who, roles[i].skill)) }
@@ -103,6 +104,16 @@ pub fn best_cast(
   claim if result is some(cast) { is_cast(cast, roles, troupe, absent) }
   claim if result is none {
     every cast: List<Performer> { not is_cast(cast, roles, troupe, absent) }
+  }
+
+  claim if result is some(chosen) {
+    every cast: List<Performer> {
+      if is_cast(cast, roles, troupe, absent) {
+        star_power(cast, roles, troupe) < star_power(chosen, roles, troupe)
+          or (star_power(cast, roles, troupe) == star_power(chosen, roles, troupe)
+            and cast.sum(who => strains[Int(who)]) >= chosen.sum(who => strains[Int(who)]))
+      }
+    }
   }
 
   all_casts(roles, troupe, absent)

@@ -61,6 +61,11 @@ pub fn Show.new(troupe: Troupe, bill: Bill, evening: Evening) -> Show {
     }
   }
 
+  // Of the casts that can be made, the stage manager picks the best.
+  claim every turn in result.turns {
+    turn.cast == best_cast(roles_of(turn.act), troupe, evening.absent, evening.strains)
+  }
+
   var turns = List<Turn>()
   for slot, share in bill.shares() {
     act = bill.acts[slot]
@@ -168,4 +173,27 @@ pub fn Show.fame_after(self, before: Fame) -> Fame {
 
 pub fn Show.roles_played(self, who: Performer) -> Int {
   @turns.count(turn => turn.cast is some(cast) and cast.has(who))
+}
+
+// More stars, or fewer people off, never cancel an act or add to a refund.
+pub proof fn more_hands_never_cancel(
+  troupe: Troupe,
+  better: Troupe,
+  bill: Bill,
+  evening: Evening,
+  fuller: Evening,
+) {
+  require every who: Performer {
+    every skill: Skill { better.level(who, skill) >= troupe.level(who, skill) }
+  }
+
+  require every who in fuller.absent { evening.absent.has(who) }
+
+  spec before = Show(troupe, bill, evening)
+  spec after = Show(better, bill, fuller)
+  claim every slot in 0..bill_size {
+    if after.turns[slot].cast is none { before.turns[slot].cast is none }
+  }
+
+  claim after.refund_each() <= before.refund_each()
 }
