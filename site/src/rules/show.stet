@@ -159,9 +159,37 @@ pub fn Show.refunds(self) -> Int {
   @crowd * @refund_each()
 }
 
+// What's paid back for one canceled act: its `share` of each ticket, which comes to `total`.
+pub data Refund { key act: Act, share: Size, total: Int }
+
+// The receipt's lines, in running order.
+pub fn Show.refunds_by_act(self) -> List<Refund> {
+  spec canceled = @turns.filter(turn => turn.cast is none)
+  claim result.size == canceled.size
+  claim every i, refund in result {
+    refund.act == canceled[i].act
+      and refund.share == canceled[i].share
+      and refund.total == @crowd * refund.share
+  }
+
+  claim @sales() - result.sum(refund => refund.total) == @takings()
+
+  var refunds = List<Refund>()
+  for at, turn in @turns {
+    invariant refunds.sum(refund => refund.total) == @crowd * @turns[..at].filter(it => it.cast is none).sum(it => it.share)
+
+    if turn.is_canceled() {
+      refunds.push(Refund { act: turn.act, share: turn.share, total: @crowd * turn.share })
+    }
+  }
+
+  refunds
+}
+
 // What the circus keeps.
 pub fn Show.takings(self) -> Int {
   claim result >= 0
+  claim result == @crowd * @turns.filter(turn => turn.cast is not none).sum(turn => turn.share)
 
   @sales() - @refunds()
 }

@@ -18,10 +18,10 @@ pub view NightReceipt(receipt: Receipt, on.close) {
         <dt>"{@show.crowd.with_noun("ticket", "tickets")} at {money(@show.price)}"</dt>
         <dd>{money(@show.sales())}</dd>
       </div>
-      for turn in @show.turns.filter(turn => turn.is_canceled()) key turn.act {
+      for refund in @show.refunds_by_act() {
         <div class="refund">
-          <dt>"{turn.act.title}: {@show.crowd} × {money(turn.share)} back"</dt>
-          <dd>{money(-@show.crowd * turn.share)}</dd>
+          <dt>"{refund.act.title}: {@show.crowd} × {money(refund.share)} back"</dt>
+          <dd>{money(-refund.total)}</dd>
         </div>
       }
       <div class="total"><dt>"Takings"</dt><dd>{money(@show.takings())}</dd></div>

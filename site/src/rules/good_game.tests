@@ -1,0 +1,64 @@
+// A game that's played well, for tests that need full houses, grand acts and large sums.
+import ./circus { Circus }
+
+// With this seed, Bruno is unwell on opening night.
+pub const seed = 36
+
+pub fn prepare(edit circus: Circus) {
+  match circus.region() {
+    :fens => {
+      circus.teach(:mabel, :strength)
+      circus.teach(:suki, :clowning)
+      circus.buy(:clubs)
+      circus.put_on_bill(1, :passing)
+      circus.put_on_bill(4, :pyramid)
+      circus.set_price(5_00)
+    }
+    :coast => {
+      circus.teach(:kofi, :tumbling)
+      circus.teach(:pip, :balance)
+      circus.buy(:teeterboard)
+      circus.put_on_bill(2, :teeterboard)
+      circus.move_act(2, 11)
+      circus.set_price(8_00)
+    }
+    :hills => {
+      circus.teach(:odile, :balance)
+      circus.teach(:mabel, :balance)
+      circus.teach(:odile, :magic)
+      circus.buy(:wire)
+      circus.put_on_bill(0, :wire)
+      circus.put_on_bill(4, :sleeper)
+      circus.set_price(11_00)
+    }
+    :lakes => {
+      circus.teach(:bruno, :strength)
+      circus.buy(:ring)
+      circus.put_on_bill(5, :ring)
+      circus.move_act(5, 11)
+      circus.set_price(16_00)
+    }
+    :capital => {
+      circus.teach(:suki, :tumbling)
+      circus.teach(:pip, :strength)
+      circus.buy(:cannon)
+      circus.put_on_bill(5, :cannon)
+      circus.set_price(15_70)
+    }
+  }
+}
+
+// The game when this many nights have been played. Unless it's over, the circus is on tour.
+pub fn after_nights(nights: Int) -> Circus {
+  var circus = Circus(seed)
+  for night in 0..=nights {
+    if circus.is_winter() {
+      prepare(edit circus)
+      circus.set_out()
+    }
+
+    if night < nights { _ = circus.perform() }
+  }
+
+  circus
+}
