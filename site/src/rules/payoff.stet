@@ -2,8 +2,8 @@
 // and absences, and the training is credited with the difference. Amounts are in cents.
 import ./circus { Circus, Tour }
 import ./lessons { fee }
-import ./show { Show }
-import ./troupe { Level, Performer, Skill }
+import ./show { Evening, Show }
+import ./troupe { Level, Performer, Skill, Troupe }
 
 // All the lessons that one performer has had in one skill. What they earned is split in two ways:
 // into `drawn` and `refunds_saved`, and by tour.
@@ -29,20 +29,50 @@ pub fn Payoff.repaid_on(self) -> Int? {
   none
 }
 
+// What a tour took, less what it would have taken if this performer had had no lessons in the
+// skill.
+spec fn difference_made(tour: Tour, who: Performer, skill: Skill) -> Int {
+  untrained = tour.troupe.supposing(who, skill, who.first_level(skill))
+  tour.evenings.sum(evening => night_difference(tour, untrained, evening))
+}
+
+// Only the claims use this. It isn't a spec function, since one of those can't build a Show.
+fn night_difference(tour: Tour, untrained: Troupe, evening: Evening) -> Int {
+  Show(tour.troupe, tour.bill, evening).takings() - Show(untrained, tour.bill, evening).takings()
+}
+
+spec fn is_credited(payoff: Payoff, tours: [Tour]) -> Bool {
+  payoff.by_tour.size == tours.size
+    and (every i, tour in tours {
+      payoff.by_tour[i] == difference_made(tour, payoff.who, payoff.skill)
+    })
+    and payoff.drawn + payoff.refunds_saved == payoff.by_tour.sum()
+}
+
 pub fn payoffs(circus: Circus) -> List<Payoff> {
+  claim every payoff in result { is_credited(payoff, circus.tours) }
+
   shows = circus.tours.map(tour => tour.shows())
-  var found = List<Payoff>()
-  for who in Performer.all {
-    for skill in Skill.all {
-      level = circus.troupe.level(who, skill)
-      if level <= who.first_level(skill) { continue }
-      var payoff = Payoff { who, skill, level, fees: fees_up_to(level, who, skill) }
-      for i, tour in circus.tours { payoff.add_tour(tour, shows[i]) }
-      found.push(payoff)
-    }
+  Performer.all.flat_map(
+    who => Skill.all
+      .filter(skill => circus.troupe.level(who, skill) > who.first_level(skill))
+      .map(skill => payoff_for(who, skill, circus, shows))
+  )
+}
+
+fn payoff_for(who: Performer, skill: Skill, circus: Circus, shows: [List<Show>]) -> Payoff {
+  proved require shows == circus.tours.map(tour => tour.shows())
+  claim result.who == who and result.skill == skill and is_credited(result, circus.tours)
+
+  level = circus.troupe.level(who, skill)
+  var payoff = Payoff { who, skill, level, fees: fees_up_to(level, who, skill) }
+  for i, tour in circus.tours {
+    invariant payoff.who == who and payoff.skill == skill and is_credited(payoff, circus.tours[..i])
+
+    payoff.add_tour(tour, shows[i])
   }
 
-  found
+  payoff
 }
 
 fn fees_up_to(level: Level, who: Performer, skill: Skill) -> Int {
@@ -52,10 +82,20 @@ fn fees_up_to(level: Level, who: Performer, skill: Skill) -> Int {
 }
 
 fn Payoff.add_tour(edit self, tour: Tour, shows: [Show]) {
+  proved require shows == tour.shows()
+  claim @who == old @who and @skill == old @skill
+  claim @by_tour.size == old @by_tour.size + 1 and @by_tour[..old @by_tour.size] == old @by_tour
+  claim @by_tour[old @by_tour.size] == difference_made(tour, @who, @skill)
+  claim @drawn + @refunds_saved
+    == old @drawn + old @refunds_saved + difference_made(tour, @who, @skill)
+
   earned_before = @earned()
   untrained = tour.troupe.supposing(@who, @skill, @who.first_level(@skill))
   if untrained != tour.troupe {
     for night, evening in tour.evenings {
+      invariant @drawn + @refunds_saved
+        == earned_before + tour.evenings[..night].sum(it => night_difference(tour, untrained, it))
+
       @add_night(shows[night], Show(untrained, tour.bill, evening))
     }
   }

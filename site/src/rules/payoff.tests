@@ -1,3 +1,5 @@
+import ./good_game
+
 // With this seed, Bruno is unwell on opening night.
 const bruno_unwell = 36
 
@@ -53,4 +55,37 @@ test "no training ever loses takings" (
   circus.set_out()
   for _ in 0..6 { _ = circus.perform() }
   for payoff in payoffs(circus) { expect payoff.drawn >= 0 and payoff.refunds_saved >= 0 }
+}
+
+test "over a good game, each course's fees and earnings are what a plain count makes them" {
+  circus = good_game.after_nights(30)
+  courses = payoffs(circus)
+  expect courses.map(it => "{it.who.name} {it.skill.name} {it.level}: {it.fees / 100}") == [
+    "mabel balance 2: 450", "mabel strength 1: 150", "bruno strength 3: 800", "pip balance 1: 150",
+    "pip strength 1: 150", "odile balance 3: 800", "odile magic 2: 450", "kofi tumbling 2: 450",
+    "suki tumbling 3: 800", "suki clowning 1: 150",
+  ]
+
+  for course in courses {
+    var drawn = 0, refunds_saved = 0, acts_saved = 0
+    for tour in circus.tours {
+      var untrained = copy tour.troupe
+      untrained.set_level(course.who, course.skill, Troupe().level(course.who, course.skill))
+      for evening in tour.evenings {
+        given = Show(tour.troupe, tour.bill, evening)
+        without = Show(untrained, tour.bill, evening)
+        for slot, turn in without.turns {
+          if turn.cast is not none {
+            drawn += (given.crowd - without.crowd) * turn.share
+          } else if given.turns[slot].cast is not none {
+            refunds_saved += given.crowd * turn.share
+            acts_saved += 1
+          }
+        }
+      }
+    }
+
+    expect (course.drawn, course.refunds_saved, course.acts_saved)
+      == (drawn, refunds_saved, acts_saved)
+  }
 }

@@ -176,7 +176,8 @@ pub fn Show.refunds_by_act(self) -> List<Refund> {
 
   var refunds = List<Refund>()
   for at, turn in @turns {
-    invariant refunds.sum(refund => refund.total) == @crowd * @turns[..at].filter(it => it.cast is none).sum(it => it.share)
+    invariant refunds.sum(refund => refund.total)
+      == @crowd * @turns[..at].filter(it => it.cast is none).sum(it => it.share)
 
     if turn.is_canceled() {
       refunds.push(Refund { act: turn.act, share: turn.share, total: @crowd * turn.share })
