@@ -75,6 +75,21 @@ test "a winter rests everybody" (seed: u32) {
   expect circus.strains == [4; 6] and circus.absent() == []
 }
 
+test "each of the five regions has a winter, and then six nights" {
+  var circus = Circus(1)
+  for region in [Region.fens, :coast, :hills, :lakes, :capital] {
+    expect circus.season() == :winter(region) and circus.is_winter() and circus.town() is none
+    circus.set_out()
+    for night in 0..6 {
+      expect circus.season() == :touring(region, night) and not circus.is_winter()
+      expect circus.region() == region and circus.town() == some(towns_of(region)[night])
+      _ = circus.perform()
+    }
+  }
+
+  expect not circus.is_winter() and circus.town() is none and circus.region() == :capital
+}
+
 test "the circus retires after five tours" {
   var circus = Circus(1)
   for _ in 0..5 {

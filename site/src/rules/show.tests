@@ -1,3 +1,5 @@
+import ./bill { Slot }
+
 // At $3.90, each of the first bill's shares is the act's billing.
 fn first_show(absent: List<Performer>, taste: Skill = :magic) -> Show {
   var bill = Bill()
@@ -56,4 +58,45 @@ test "crowds make fame, and canceled acts lose it" {
   expect first_show([:bruno]).fame_after(10) == 9
   expect first_show([:bruno]).fame_after(0) == 0
   expect first_show([]).fame_after(99) == 100
+}
+
+// The worth of a ticket, worked out without the helpers that a Show uses.
+fn plain_worth(troupe: Troupe, show: Show, taste: Skill) -> Int {
+  var worth = 0, previous: Skill? = none
+  for slot, turn in show.turns {
+    roles = roles_of(turn.act)
+    var appeal = turn.act.draw
+    if slot == 0 { appeal += appeal / 2 }
+    if slot == 11 { appeal *= 2 }
+    if previous == some(roles[0].skill) { appeal /= 2 }
+    if taste == roles[0].skill { appeal += appeal / 2 }
+    worth += appeal
+    previous = roles[0].skill
+    for i, who in turn.cast else [] { worth += [0, 0, 8, 25][troupe.level(who, roles[i].skill)] }
+  }
+
+  worth
+}
+
+test "any bill's worth, crowd and fame are what a plain count makes them" (
+  troupe: Troupe,
+  changes: List<(Slot, Act)>,
+  price: Price,
+  evening: Evening,
+) {
+  var bill = Bill()
+  bill.price = price
+  for (slot, act) in changes { _ = bill.replace(slot, act) }
+  show = Show(troupe, bill, evening)
+  worth = plain_worth(troupe, show, evening.taste)
+  expect show.worth == worth
+
+  // One more ticket is sold for as long as there's a seat, and the demand for a whole person.
+  demand = evening.turnout * (100 + evening.fame) * (2 * worth - price)
+  var crowd = 0
+  while crowd < 600 and (crowd + 1) * 100 * worth <= demand { crowd += 1 }
+  expect show.crowd == crowd
+
+  canceled = show.turns.count(turn => turn.cast is none)
+  expect show.fame_after(evening.fame) == max(0, min(100, evening.fame + crowd / 30 - canceled))
 }

@@ -1,0 +1,48 @@
+// golden/night_27.json is a real save, from the first version of the game. Don't write it again to
+// make these pass: if they fail, a change has rewritten the ledgers of the games that people have.
+import json
+import test_tabs { css, open_blank_tab }
+import ../driving { note, standing }
+import ../rules/circus { Circus }
+import ../rules/good_game
+
+const old_save: Str = embed "../golden/night_27.json"
+
+test "an old save's nights took what they took" {
+  circus = json.decode<Circus>(old_save)
+  expect circus.nights().map(night => night.show.takings()) == [
+    356_70, 560_00, 269_70, 388_62, 244_90, 700_90,
+    824_00, 1_040_00, 425_72, 1_272_00, 214_76, 966_96,
+    990_26, 612_54, 2_198_16, 836_00, 1_171_92, 1_978_20,
+    2_832_00, 1_094_35, 1_360_00, 4_144_00, 438_06, 1_854_20,
+    4_443_10, 2_339_30,
+  ]
+}
+
+test "the same seed and the same moves still make the same game" {
+  expect json.decode<Circus>(old_save) == good_game.after_nights(26)
+}
+
+test "an old save opens where it was left, with its ledger" with test_tabs {
+  tab = open_blank_tab()
+  tab.store(:local, "circus", old_save)
+  tab.visit("/")
+  expect standing(tab) == ["$14,506.35", "84", "$33,556.35"]
+  expect tab.texts(css(".itinerary hgroup :is(h2, p)"))
+    == ["Kingsmarket", "Night 3 of 6, tour 5: The Capital Road", "They love strength acts there."]
+  expect tab.texts(css(".goal dd")) == ["$45,000"]
+  expect note(tab).starts_with("Suki has a streaming cold.")
+
+  tab.click("Box office")
+  rows = tab.texts(css(".ledger tbody td")).chunks(8).map(row => row.join("|"))
+  expect rows.size == 26
+  expect rows[..4] == [
+    "26|Milestone|||149|$15.70|$0.00|$2,339.30",
+    "25|Tollgate|||283|$15.70|$0.00|$4,443.10",
+    "24|Grand Spa|Odile|Crossing the Sky, The Floating Sleeper and The Ring of Steel|365|$16.00|$3,985.80|$1,854.20",
+    "23|Mist|Mabel and Pip|Crossing the Sky, Club Passing, Human Pyramid and The Ring of Steel|98|$16.00|$1,129.94|$438.06",
+  ]
+
+  // The tours sold 660 tickets at $5, 746 at $8, 972 at $11, 1,199 at $16 and 432 at $15.70.
+  expect tab.texts(css(".totals dd")) == ["$45,926.40", "$12,370.05", "$33,556.35"]
+}
