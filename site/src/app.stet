@@ -15,6 +15,10 @@ import ./views/receipt { NightReceipt }
 import ./views/running_order { RunningOrder }
 import ./views/school { School }
 
+// Neither of these can be undone, so no handler may do one without asking.
+claim before game.start_over() { dialog.confirm returned true }
+claim before game.set_out(_) { dialog.confirm returned true }
+
 view Page() {
   <div class="page light">
     <Masthead/>
