@@ -1,7 +1,9 @@
 import test_tabs { css, open_tab }
-import ../driving { standing, titles }
+import ../driving { open_game, standing, titles }
 import ../rules/acts { Act, roles_of }
 import ../rules/bill { Bill }
+import ../rules/good_game
+import ../rules/troupe { Performer }
 
 with test_tabs
 
@@ -48,5 +50,23 @@ test "every act is drawn with a figure for each role" {
   tab.click("New acts")
   for act in Act.all.filter(act => not Bill().acts.has(act)) {
     expect tab.count(css(".offer.{act.name} .figure")) == roles_of(act).size
+  }
+}
+
+test "an offer lists the act's draw, and what each of its roles needs" {
+  tab = open_tab("/")
+  tab.click("New acts")
+  expect tab.texts(css(".offer.ring :is(.draw, .needs span)"))
+    == ["Draw $3.40", "Strength ★★★", "Balance ★★★", "Tumbling ★★", "Aerial ★★"]
+}
+
+test "no offer draws one performer in two roles" {
+  tab = open_game(good_game.after_nights(24))
+  tab.click("New acts")
+  expect tab.count(css(".offer.ring .figure:not(.nobody)")) == 4
+  for act in Act.all {
+    for who in Performer.all {
+      expect tab.count(css(".offer.{act.name} .figure.{who.name}")) <= 1
+    }
   }
 }

@@ -1,0 +1,90 @@
+// The casting proofs stop at the Show. These check that the page draws that same cast.
+import json
+import test_tabs { BrowserTab, css, open_tab }
+import ../driving { in_the_ring, note, open_game, saved, set_out }
+import ../rules/circus { Circus }
+import ../rules/good_game
+import ../rules/troupe { Performer }
+
+with test_tabs
+
+// Everybody who's drawn inside an element, once for each time that they are.
+fn drawn_in(tab: BrowserTab, selector: Str) -> List<Performer> {
+  Performer.all.flat_map(who => List.filled(tab.count(css("{selector} .figure.{who.name}")), who))
+}
+
+test "the poster, the caption and the ring show the casts that then go in the ledger" {
+  // Two people are unwell on the 23rd night, and the last has the grandest bill.
+  night = each(7, 22, 29)
+  before = good_game.after_nights(night)
+  given = good_game.after_nights(night + 1).nights()[night].show
+  tab = open_game(before)
+  for slot, turn in given.turns {
+    cast = turn.cast else []
+    in_order = Performer.all.filter(who => cast.has(who))
+    line = ".poster li:nth-child({slot + 1})"
+    tab.click(css("{line} button"))
+    expect drawn_in(tab, line) == in_order and drawn_in(tab, ".ring .tent") == in_order
+    expect tab.texts(css("figcaption li b")) == cast.map(who => Text(who.label))
+    if turn.cast is none { continue }
+    expect tab.attribute(css("{line} .cast"), "aria-label") == some(names(cast))
+    expect tab.texts(css("figcaption li small"))
+      == roles_of(turn.act).flat_map(role => [role.title, requirement(role)])
+  }
+
+  tab.click("Skip to the takings")
+  expect saved(tab).nights()[night].show == given
+}
+
+test "each performer is drawn in their own role" {
+  tab = open_tab("/")
+  tab.click(css(".poster button", showing: "Hand to Hand"))
+  expect tab.texts(css("figcaption li :is(b, small)"))
+    == ["Bruno", "Base", "Strength ★", "Odile", "Flyer", "Balance ★"]
+  expect tab.attribute(css(".ring .tent .figure.bruno"), "transform")
+    == some("translate(0 -46) rotate(0) scale(1 1)")
+}
+
+test "with everybody there, no act is marked as recast, however tired they are" {
+  // Mabel and Bruno are equally strong, so strain decides between them. Nobody is unwell on this
+  // seed's second night.
+  var circus = Circus(2)
+  circus.teach(:mabel, :strength)
+  circus.teach(:mabel, :strength)
+  circus.set_out()
+  _ = circus.perform()
+  expect circus.absent() == []
+  tab = open_game(circus)
+  expect tab.count(css(".poster .recast")) == 0
+  tab.click("Night off for Bruno")
+  expect tab.count(css(".poster .recast")) > 0
+}
+
+test "a cancellation's reason counts everybody who's off" {
+  tab = open_tab("/")
+  tab.click("Night off for Kofi")
+  tab.click("Night off for Pip")
+  tab.click(css(".poster button", showing: "Three-Ball Cascade"))
+  expect in_the_ring(tab) == "Three-Ball Cascade is canceled"
+  expect tab.texts(css("figcaption p"))
+    == ["Nobody available has Juggling ★. Each ticket gets $0.20 back."]
+}
+
+test "the company tells the unwell from the resting, and says what each one's absence costs" {
+  tab = open_game(Circus(good_game.seed))
+  set_out(tab)
+  tab.click("Night off for Mabel")
+  expect tab.texts(css(".company .workload"))[..2] == ["Off", "Unwell"]
+  expect tab.texts(css(".company .cover"))[..2] == ["Fully covered", "Vital to 4 acts"]
+}
+
+test "whoever was stood down in one winter is back for the next" {
+  tab = open_game(Circus(1))
+  tab.click("Night off for Bruno")
+  expect note(tab) == "Suppose we had to do without Bruno. I have to cancel 4 acts."
+  set_out(tab)
+  var circus = saved(tab)
+  for _ in 0..6 { _ = circus.perform() }
+  tab.store(:local, "circus", json.encode(circus))
+  expect tab.is_visible("Winter quarters") and tab.count(css(".company .off")) == 0
+}
