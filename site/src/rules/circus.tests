@@ -7,6 +7,16 @@ test "a lesson costs its fee, and a third less in a performer's gift" {
   expect fee(:mabel, :aerial, 3) == 800_00 and fee(:suki, :aerial, 3) == 1_200_00
 }
 
+test "there's no fourth star, and a lesson can take the last cent" {
+  var circus = Circus(1)
+  circus.cash = 799_99
+  expect circus.teach(:kofi, :juggling) fails Refusal.too_dear
+  circus.cash = 800_00
+  circus.teach(:kofi, :juggling)
+  expect circus.cash == 0
+  expect circus.teach(:kofi, :juggling) fails Refusal.mastered
+}
+
 test "there's time for two lessons each in a winter" {
   var circus = Circus(1)
   circus.teach(:pip, :magic)

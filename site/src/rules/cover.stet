@@ -2,15 +2,21 @@
 import ./absences { rested }
 import ./acts { Act, roles_of }
 import ./bill { Bill }
-import ./casting { Role, best_cast }
+import ./casting { Role, best_cast, has_cast }
 import ./troupe { Performer, Troupe }
 
 pub fn can_stage(act: Act, troupe: Troupe, absent: [Performer]) -> Bool {
+  claim result == has_cast(roles_of(act), troupe, absent)
+
   best_cast(roles_of(act), troupe, absent, rested) is not none
 }
 
 // The performers whose night off would cancel the act, even with everybody else there.
 pub fn indispensable(act: Act, troupe: Troupe) -> List<Performer> {
+  claim every who: Performer {
+    result.has(who) == not has_cast(roles_of(act), troupe, [who])
+  }
+
   Performer.all.filter(who => not can_stage(act, troupe, [who]))
 }
 

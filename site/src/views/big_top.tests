@@ -4,7 +4,7 @@ import test_tabs { BrowserTab, css, open_tab }
 import ../driving { in_the_ring, note, open_game, saved, set_out }
 import ../rules/circus { Circus }
 import ../rules/good_game
-import ../rules/troupe { Performer }
+import ../rules/troupe { Performer, Skill }
 
 with test_tabs
 
@@ -87,4 +87,18 @@ test "whoever was stood down in one winter is back for the next" {
   for _ in 0..6 { _ = circus.perform() }
   tab.store(:local, "circus", json.encode(circus))
   expect tab.is_visible("Winter quarters") and tab.count(css(".company .off")) == 0
+}
+
+test "the stage manager worries until the last act is covered" {
+  var circus = Circus(1)
+  for (who, skill) in [(Performer.mabel, Skill.strength), (:suki, :clowning), (:pip, :tumbling)] {
+    circus.teach(who, skill)
+  }
+
+  // That leaves Odile's rabbit and Suki's hoop.
+  tab = open_game(circus)
+  expect note(tab).starts_with("If Odile needs a night off, we lose 1 act.")
+  tab.click("Night off for Bruno")
+  expect note(tab)
+    == "Suppose we had to do without Bruno. I've recast 4 acts, and the whole show goes on."
 }

@@ -1,6 +1,7 @@
 import test_tabs { css, open_tab }
 import ../driving { open_game, set_out, ticket, titles }
 import ../rules/circus { Circus }
+import ../rules/good_game
 
 with test_tabs
 
@@ -46,4 +47,18 @@ test "the bill is fixed on tour" {
   tab.click("The bill")
   expect tab.is_disabled("Ticket price") and tab.is_disabled("Charge $5.50")
   expect tab.count(css(".order .entry")) == 12 and tab.count(css(".order button")) == 0
+}
+
+test "in a later winter, the forecast goes by that region, the fame and the full company" {
+  var circus = good_game.after_nights(11)
+  _ = circus.perform()
+  tab = open_game(circus)
+  tab.click("Night off for Bruno")
+  tab.click("The bill")
+  expect tab.texts(css(".entry:has(.favorite) > b"))
+    == ["Cartwheel Parade", "Hoop Diving", "The Catapult"]
+
+  // The poster has 678, the taste for tumbling adds 175, and 21 roles have two-star performers.
+  // At $8 and 23 points of fame, the six towns buy 149, 89, 224, 74, 149 and 314 tickets.
+  expect tab.texts(css(".pricing dd")) == ["$10.21", "999", "$7,992.00"]
 }

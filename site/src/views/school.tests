@@ -21,6 +21,7 @@ test "a lesson says what it will cover, and then does" {
 test "a lesson can't be bought without the time or the cash" {
   tab = open_tab("/")
   tab.click("Lessons")
+  expect tab.texts(css(".pupil.kofi button"))[..3] == ["$800", "$450", "$150"]
   expect tab.is_disabled("Teach Kofi juggling for $800")
   tab.click("Teach Mabel strength for $150")
   tab.click("Teach Mabel magic for $150")
