@@ -46,6 +46,32 @@ test "a tab that has slept through setting out can't buy a lesson, and says why"
   expect tab.is_visible("That has to wait for winter quarters.")
 }
 
+test "a lesson that's refused leaves nothing to undo" {
+  tab = open_game(Circus(1))
+  tab.click("Lessons")
+  var elsewhere = Circus(1)
+  elsewhere.teach(:kofi, :tumbling)
+  elsewhere.buy(:clubs)
+  save_unheard(tab, elsewhere)
+  tab.click("Teach Mabel strength for $150")
+  expect tab.is_visible("There isn't enough cash.")
+  expect saved(tab) == elsewhere and tab.is_disabled("Undo")
+}
+
+test "when the browser's storage is full, the game goes on and is saved once there's room" {
+  tab = open_game(Circus(1))
+  tab.set_storage_full(true)
+  tab.click("Lessons")
+  tab.click("Teach Mabel strength for $150")
+  tab.click("Teach Pip magic for $150")
+  tab.click("Undo")
+  expect standing(tab)[0] == "$550.00" and saved(tab) == Circus(1)
+  driving.set_out(tab)
+  tab.set_storage_full(false)
+  tab.click("Skip to the takings")
+  expect saved(tab).troupe.level(:mabel, :strength) == 1 and saved(tab).nights().size == 1
+}
+
 test "a tab that has slept through a night doesn't give it again, or give the next unseen" {
   tab = open_game(Circus(1))
   driving.set_out(tab)

@@ -1,6 +1,7 @@
 import test_tabs { css, wait }
-import ../driving { open_game, set_out, standing }
+import ../driving { open_game, saved, set_out, standing }
 import ../rules/circus { Circus, first_cash }
+import ../rules/good_game
 import ../rules/troupe { Performer }
 
 with test_tabs
@@ -42,6 +43,27 @@ test "the last night leads to the curtain call, and from there to a new circus" 
   tab.click("Start a new circus")
   tab.click("Start afresh")
   expect standing(tab) == ["$700.00", "0", "$0.00"] and tab.is_visible("Set out on tour")
+}
+
+test "the rank goes by the takings, whatever was spent" {
+  tab = open_game(good_game.after_nights(30))
+  expect standing(tab) == ["$28,965.60", "100", "$48,015.60"]
+  expect tab.texts(css(".farewell h2")) == ["A Touring Sensation"]
+  expect tab.texts(css(".farewell .reached span")) == ["A Touring Sensation", "$45,000"]
+}
+
+test "a new circus has new luck, and Undo can't bring back the old one" {
+  tab = open_game(Circus(1))
+  var games: List<Circus> = [Circus(1)]
+  for _ in 0..2 {
+    tab.click("Lessons")
+    tab.click("Teach Mabel strength for $150")
+    tab.click("Start over")
+    tab.click("Start afresh")
+    expect tab.is_disabled("Undo") and standing(tab)[0] == "$700.00"
+    expect not games.has(saved(tab))
+    games.push(saved(tab))
+  }
 }
 
 test "starting over asks first, and stops a show that's under way" {

@@ -5,6 +5,7 @@ import test_tabs { css, open_blank_tab }
 import ../driving { note, standing }
 import ../rules/circus { Circus }
 import ../rules/good_game
+import ../rules/payoff { payoffs }
 
 const old_save: Str = embed "../golden/night_27.json"
 
@@ -45,4 +46,17 @@ test "an old save opens where it was left, with its ledger" with test_tabs {
 
   // The tours sold 660 tickets at $5, 746 at $8, 972 at $11, 1,199 at $16 and 432 at $15.70.
   expect tab.texts(css(".totals dd")) == ["$45,926.40", "$12,370.05", "$33,556.35"]
+
+  // Grand Spa's $5,840 of sales are the most, so the chart's scale has to hold them.
+  expect tab.texts(css("text.axis")) == ["$0", "$3,000", "$6,000"]
+  expect tab.count(
+    css(".night[data-tip='Grand Spa, without Odile: $1,854.20 taken, $3,985.80 refunded']")
+  ) == 1
+
+  // Each course's bar has a piece for each tour.
+  for course in payoffs(json.decode<Circus>(old_save)) {
+    for i, earned in course.by_tour {
+      expect tab.count(css(".earned.tour-{i + 1}[data-tip='Tour {i + 1}: {money(earned)}']")) >= 1
+    }
+  }
 }

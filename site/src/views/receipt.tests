@@ -86,3 +86,29 @@ test "at the highest price nobody comes, and nothing is owed" {
   expect tab.texts(css(".receipt dd")) == List.filled(6, "$0.00")
   expect tab.is_visible("Fame is unchanged.")
 }
+
+test "the receipt names its own town, and says how fame has moved from where it was" {
+  // In Mist, 98 tickets earn three points, and four canceled acts lose four.
+  tab = open_game(good_game.after_nights(22))
+  tab.click("Skip to the takings")
+  expect tab.texts(css(".receipt :is(header p, .fame)")) == ["Mist", "Fame falls by 1."]
+}
+
+test "a full house that sees every act is a sell-out" {
+  var circus = good_game.after_nights(23)
+  _ = circus.perform()
+  circus.set_price(1_00)
+  circus.set_out()
+  for _ in 0..4 { _ = circus.perform() }
+
+  // Everybody rests in Last Inn, so as to be fit for the Capital.
+  for who in Performer.all {
+    if not circus.absent().has(who) { circus.set_resting(who, true) }
+  }
+
+  _ = circus.perform()
+  tab = open_game(circus)
+  tab.click("Skip to the takings")
+  expect tab.texts(css(".receipt :is(h2, dd)"))
+    == ["A sell-out, and an ovation", "$600.00", "$600.00"]
+}
