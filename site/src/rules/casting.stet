@@ -42,7 +42,10 @@ fn all_casts(roles: [Role], troupe: Troupe, absent: [Performer]) -> List<List<Pe
 
   var casts: List<List<Performer>> = [[]]
   for at, role in roles {
+    // `casts` has all the casts of the roles so far, and nothing else.
     invariant every cast in casts { is_cast(cast, roles[..at], troupe, absent) }
+
+    // It's this half that lets an act be canceled when the list is empty.
     invariant every cast: List<Performer> {
       if is_cast(cast, roles[..at], troupe, absent) { casts.has(cast) }
     }
@@ -54,7 +57,6 @@ fn all_casts(roles: [Role], troupe: Troupe, absent: [Performer]) -> List<List<Pe
       if is_cast(cast, roles[..at + 1], troupe, absent) { longer.has(cast) }
     } by {
       spec others = cast[..cast.size - 1]
-      prove is_cast(others, roles[..at], troupe, absent)
       prove casts.has(others)
       prove completions(others, role, troupe, absent).has(cast)
     }

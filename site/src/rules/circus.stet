@@ -72,7 +72,7 @@ pub type Circus {
       every skill: Skill { @troupe.level(who, skill) >= old @troupe.level(who, skill) }
     }
   }
-  // The full company can always give the whole bill, so only an absence ever cancels an act.
+  // No move leaves an act on the bill that the full company couldn't give.
   claim every pub method {
     if can_give(old @bill, old @troupe) { can_give(@bill, @troupe) }
   }
@@ -341,6 +341,7 @@ pub fn Circus.perform(edit self) -> Show {
 
   claim if succeeds { @fame == result.fame_after(old @fame) }
   claim @troupe == old @troupe and @bill == old @bill and @owned == old @owned
+  claim @seed == old @seed and @pupils == old @pupils
 
   // The night that's recorded is the one that was given, and the earlier ones stay as they were.
   claim if succeeds {
@@ -416,7 +417,5 @@ proof fn ledger_gains_the_night(after: [Tour], before: [Tour], evening: Evening)
 
   spec last = before.size - 1
   prove after[last].nights() == tour.nights() + [after[last].nights()[tour.evenings.size]]
-  prove nights_of(before) == nights_of(before[..last]) + tour.nights()
-  prove nights_of(after) == nights_of(after[..last]) + after[last].nights()
   prove nights_of(after[..last]) == nights_of(before[..last])
 }

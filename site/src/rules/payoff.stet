@@ -67,6 +67,7 @@ fn payoff_for(who: Performer, skill: Skill, circus: Circus, shows: [List<Show>])
   level = circus.troupe.level(who, skill)
   var payoff = Payoff { who, skill, level, fees: fees_up_to(level, who, skill) }
   for i, tour in circus.tours {
+    // The tours so far have been credited.
     invariant payoff.who == who and payoff.skill == skill and is_credited(payoff, circus.tours[..i])
 
     payoff.add_tour(tour, shows[i])
