@@ -20,29 +20,77 @@ been tried in Chromium.
 
 ## The rules that it keeps
 
-These are **proved,** for every troupe, bill and set of absences, whenever the code returns:
+These are **proved,** for every troupe, bill and set of absences.
+
+The show:
 
 - Nobody fills two roles in one act, goes on without the stars that the role asks for, or goes on
   during their night off.
-- An act is canceled only if no complete cast can be made from those who are there.
-- The twelve advertised shares add up to the ticket, to the cent. Each ticket is refunded exactly the
-  shares of the canceled acts, and a night adds exactly the rest of its sales to the cash.
-- During a tour, the bill and the price are always the ones in that tour's record. No act is on the
-  bill twice, or without its apparatus.
-- A lesson adds one star and costs its fee, and apparatus costs its price. If either is refused,
-  nothing changes.
+- An act is canceled only if no complete cast can be made from those who are there. More stars, or
+  fewer people off, never cancel an act or add to a ticket's refund.
+- The stage manager picks the cast with the most star power, and of those the least tired.
+- Working out a show never panics or hangs.
+
+The money:
+
+- The twelve advertised shares add up to the ticket, to the cent, and each is within a cent of its
+  act's proportion of the billing.
+- Each ticket is refunded exactly the shares of the canceled acts, and a night adds exactly the rest
+  of its sales to the cash. The receipt has a line for each canceled act, which is the crowd times
+  its share, and the sales less those lines are the takings.
+- A night adds just the show that was given to the ledger. No other move changes the ledger, and none
+  but a show, a lesson or a purchase changes the cash.
+- What the box office credits to a course, on each tour, is what that tour took less what the same
+  nights would have taken without it. Its "bigger crowds" and "refunds saved" add up to the total.
+
+Nights off:
+
+- On tour, anybody who isn't unwell can be given the night off or called back, and that leaves
+  everybody else as they were. No move brings back somebody who's unwell before the night is over.
+- Each role adds two points of strain, up to 100, and a night off or a winter puts it back to four.
+  Each morning's ailments are drawn with those strains, and no more than two people are unwell.
+
+Winter quarters:
+
+- A lesson is given just when it's winter, the cash is there, and the pupil has fewer than three
+  stars and has had fewer than two lessons that winter. It adds that one star and costs its fee.
+  Apparatus is sold just when it's winter, it isn't owned and the cash is there, and costs its price.
+  No move takes away a star or a piece of apparatus.
+- An act can be billed just when it's winter, it isn't on the bill, its apparatus is owned and the
+  full company could cast it. No move leaves an act on the bill twice, without its apparatus, or
+  newly beyond the full company.
+- During a tour, the bill and the price are always the ones in that tour's record.
+- A move that's refused changes nothing.
+- The people who are said to be vital to an act are just those without whom it has no cast.
+- The page never sets out or starts over unless the player has said yes in a dialog. This one
+  rests on Stet's experimental model of a page.
+
+**Where the proofs stop.** They're about calls that return, and suppose that memory doesn't run out.
+They hold for whatever the tables say, so tests write out the roles, draws, prices, fees, towns and
+first stars a second time. They end at the values that a view is given. Undo, starting over and
+loading a save replace the whole game, so they aren't moves.
+
+These are **checked at run time,** as a save is read: that its numbers are in range, that no act is
+billed twice or without its apparatus, and that a tour under way has the bill and the troupe that it
+set out with. A save that fails is set aside. Its cash isn't checked against its ledger, nor its bill
+against its troupe, so a save that's been edited by hand can cheat.
 
 These are **only tested:**
 
-- That the stage manager picks the cast with the most star power, and of those the least tired.
-- That each share is within a cent of its act's proportion of the billing.
-- Crowds, fame, who falls ill, the amounts of the fees, and when a purchase or a change to the bill
-  is refused.
-- The advice: who is vital to an act, why an act has no cast, what a lesson would do, and the forecast.
-- The box office. It's proved that a night's "bigger crowds" and "refunds saved" add up to the
-  difference in takings between two shows at one price. Staging the right two is only tested.
-- Saving, Undo, two tabs at once, and all that the page draws and says. The pictures and their
-  movements were checked by eye, apart from how many figures each act has.
+- That the page shows those casts, shares, refunds and risks. Tests read back every receipt of a
+  well-played game, up to a full house, and hold it to the poster and the cash.
+- That the first bill can be cast, and that the seasons come in order.
+- Billing, flair, worth, crowds and fame, against a plain count. That a strain is the chance in a
+  hundred of falling ill, and that the same seed gives the same luck.
+- That moving an act keeps the others in order, and which reason a refusal gives.
+- The rest of the advice: how many acts somebody is vital to, why an act has no cast, what a lesson
+  would do, and the forecast.
+- Which courses the box office lists, their fees and acts saved, and how their earnings are split
+  between the two columns. Adding up the ledger to make the score, and the rank.
+- Saving, Undo and two tabs at once. A real save is kept in site/src/golden, and has to go on giving
+  the same ledger.
+- All else that the page draws and says. The pictures and their movements were checked by eye, apart
+  from who is in them.
 
 ## What was decided
 
@@ -55,6 +103,11 @@ The brief leaves these open.
 - People buy tickets for what's on the poster and the stars who appear, and then get their refunds.
 - Training is judged with the bill, price, fame and absences held as they were. So two people who are
   both needed for an act each get the credit, and two spare understudies get none.
+- If more than two people would wake up unwell, two of them are picked at random. So the risk that
+  the page shows is a little high when the whole company is tired.
+- If another tab has changed the game, Undo forgets its steps, and a yes to setting out that was given
+  to the old game does nothing. Two tabs that save within a few milliseconds can still lose one
+  change, since a browser has no lock on its storage.
 - The score is the takings, so spending never counts against it. There are no wages and no debts.
 
 ## The code
@@ -68,6 +121,7 @@ The brief leaves these open.
 
 A save holds what went into each night, and its show is worked out again from that. So a change to a
 draw or a formula also changes the ledger of a game that's already saved, though not its cash.
+The tests in views/ledger.tests fail if it changes the sample save's.
 
 The page uses Stet's look, tabs, dialogs, toasts, tooltips, icons, undo, sortable list and data table.
 The poster and the lesson cards are lists of buttons with nothing to sort, so they aren't data tables.

@@ -55,6 +55,19 @@ test "a save that breaks the rules is refused, and the page says so" {
   expect titles(tab)[1] == "Three-Ball Cascade"
 }
 
+test "a save isn't read if it has an act twice, a fourth star, or a new price in mid-tour" {
+  var circus = Circus(1)
+  circus.set_out()
+  text = json.encode(circus)
+  expect json.try_decode<Circus>(text) == circus
+  (from, to) = each(
+    ("cascade", "barbell"),
+    ("[0,0,1,2,", "[0,0,1,4,"),
+    (`"price":400},"tours"`, `"price":500},"tours"`),
+  )
+  expect text.contains(from) and json.try_decode<Circus>(text.replace(from, to)) is none
+}
+
 test "every screen fits a phone" {
   var circus = Circus(36)
   circus.teach(:mabel, :strength)
