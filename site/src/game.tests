@@ -2,6 +2,7 @@
 import json
 import test_tabs { BrowserTab, css }
 import ./driving { open_game, saved, standing }
+import ./rules/good_game
 
 with test_tabs
 
@@ -94,4 +95,35 @@ test "a tab doesn't set out at a price other than the one that it asked about" {
   expect tab.is_visible("Another tab has changed the circus, so have another look.")
   driving.set_out(tab)
   expect saved(tab).tours.map(tour => tour.bill.price) == [50_00]
+}
+
+test "a yes to giving up a finished circus doesn't erase the one that another tab has begun" {
+  tab = open_game(good_game.after_nights(30))
+  tab.click("Start a new circus")
+  elsewhere = good_game.after_nights(20)
+  tab.store(:local, "circus", json.encode(elsewhere), is_heard: each(true, false))
+  tab.click("Start afresh")
+  expect saved(tab).nights().size == 20 and saved(tab) == elsewhere
+}
+
+test "a button that offers a first star for $150 doesn't sell a second for $450" {
+  tab = open_game(Circus(1))
+  tab.click("Lessons")
+  var elsewhere = Circus(1)
+  elsewhere.teach(:mabel, :strength)
+  save_unheard(tab, elsewhere)
+  tab.click("Teach Mabel strength for $150")
+  expect standing(tab)[0] == "$550.00"
+}
+
+test "dropping one act doesn't drop another that has taken its place" {
+  var elsewhere = Circus(1)
+  elsewhere.buy(:clubs)
+  tab = open_game(elsewhere)
+  tab.click("New acts")
+  tab.click("Put Club Passing on the bill")
+  elsewhere.move_act(11, 0)
+  save_unheard(tab, elsewhere)
+  tab.click("Drop Three-Ball Cascade")
+  expect saved(tab).bill.acts.has(:cartwheels)
 }
