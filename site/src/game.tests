@@ -1,6 +1,6 @@
 // A tab that's frozen, or in the back/forward cache, doesn't hear of what other tabs save.
 import json
-import test_tabs { BrowserTab, css }
+import test_tabs { BrowserTab, css, wait }
 import ./driving { open_game, saved, standing }
 import ./rules/good_game
 
@@ -126,4 +126,74 @@ test "dropping one act doesn't drop another that has taken its place" {
   save_unheard(tab, elsewhere)
   tab.click("Drop Three-Ball Cascade")
   expect saved(tab).bill.acts.has(:cartwheels)
+}
+
+// Everything on the page that changes the saved game.
+type Control =
+  | lesson
+  | purchase
+  | new_act
+  | reordering
+  | slider
+  | fair_price
+  | setting_out
+  | starting_over
+  | night_off
+  | skipping
+  | curtain
+
+fn use_control(tab: BrowserTab, control: Control) {
+  tab.click(match control {
+    :lesson => "Lessons"
+    :purchase | :new_act => "New acts"
+    :reordering | :slider | :fair_price => "The bill"
+    else => "Big top"
+  })
+
+  match control {
+    :lesson => tab.click("Teach Pip magic for $150")
+    :purchase => tab.click(css(".waltz button"))
+    :new_act => {
+      tab.click("Put Club Passing on the bill")
+      tab.click("Drop Barrel Walk")
+    }
+    :reordering => {
+      tab.press_in(css("li:has(.entry.hats) button"), "space")
+      tab.press("up")
+      tab.press("space")
+    }
+    :slider => {
+      tab.type("Ticket price", "780")
+      tab.press("tab")
+    }
+    :fair_price => tab.click(css(".pricing button"))
+    :setting_out => driving.set_out(tab)
+    :starting_over => {
+      tab.click("Start over")
+      tab.click("Start afresh")
+    }
+    :night_off => tab.click("Night off for Pip")
+    :skipping => tab.click("Skip to the takings")
+    :curtain => {
+      tab.click("Raise the curtain")
+      wait(20s)
+    }
+  }
+}
+
+test "no control changes a circus until the player has seen it, and then each one does" {
+  control = each(Control.all)
+  var shown = Circus(1)
+  shown.buy(:clubs)
+  if control is :night_off | :skipping | :curtain { shown.set_out() }
+  var elsewhere = copy shown
+  if shown.is_winter() { elsewhere.move_act(11, 0) } else { elsewhere.set_resting(:kofi, true) }
+
+  tab = open_game(shown)
+  save_unheard(tab, elsewhere)
+  use_control(tab, control)
+  expect saved(tab) == elsewhere
+  expect tab.is_visible("Another tab has changed the circus, so have another look.")
+  use_control(tab, control)
+  expect saved(tab) != elsewhere
 }
