@@ -105,9 +105,9 @@ The brief leaves these open.
   both needed for an act each get the credit, and two spare understudies get none.
 - If more than two people would wake up unwell, two of them are picked at random. So the risk that
   the page shows is a little high when the whole company is tired.
-- If another tab has changed the game, Undo forgets its steps, and a yes to setting out that was given
-  to the old game does nothing. Two tabs that save within a few milliseconds can still lose one
-  change, since a browser has no lock on its storage.
+- If another tab has changed the game, Undo forgets its steps. A click or a yes that was meant for the
+  old game does nothing, and the page says why. Two tabs that save within a few milliseconds can still
+  lose one change, since a browser has no lock on its storage.
 - The score is the takings, so spending never counts against it. There are no wages and no debts.
 
 ## The code
@@ -116,6 +116,7 @@ The brief leaves these open.
 |-|-|
 | rules/ | The game as plain values, with its claims. Begin with casting.stet, show.stet and circus.stet |
 | game.stet, stage.stet, screens.stet | The state: the saved game, what's in the ring, and the open screen |
+| starting_over.stet | The question that comes before a new game |
 | views/ | The screens, each with its styles |
 | art/ | The tent, the performers and the 25 acts, in SVG |
 

@@ -16,8 +16,11 @@ import ./views/running_order { RunningOrder }
 import ./views/school { School }
 
 // Neither of these can be undone, so no handler may do one without asking.
-claim before game.start_over() { dialog.confirm returned true }
+claim before game.start_over(_) { dialog.confirm returned true }
 claim before game.set_out(_) { dialog.confirm returned true }
+
+// Nothing is saved without checking that it's the circus that the player has seen.
+claim never uses Storage.set except [game.play]
 
 view Page() {
   <div class="page light">

@@ -26,27 +26,31 @@ pub live takings = @nights.sum(night => night.show.takings())
 
 fn new_seed() -> u32 { u32(Random.below(1 << 32)) }
 
-// The page disables what the rules would refuse, so a refusal means that another tab got there
-// first.
-fn play(move: pure fn(edit Circus) fails Refusal) {
+// Makes a move and saves it, but only if the saved circus is still the one that the player has
+// `seen`. Another tab may have changed it while this one was asleep, or was asking a question.
+// Returns none if the move wasn't made, and tells the player why.
+fn play<R: Owned>(seen: Circus, move: pure fn(edit Circus) -> R fails Refusal) -> R? {
+  @store.read_again()
+  if @circus != seen {
+    toasts.show("Another tab has changed the circus, so have another look.", kind: :warning)
+    return none
+  }
+
   @store.change(circus => move(edit circus)) catch refusal {
     toasts.show(excuse(refusal), kind: :warning)
+    return none
   }
 }
 
-// A tab that was asleep may have missed another's saves. Reading the store again clears the history
-// if so, and Undo can't then put back a game from before them.
+// Makes a move that Undo can take back.
 fn plan(move: pure fn(edit Circus) fails Refusal) {
-  @store.read_again()
   before = copy @circus
-  play(move)
-  if @circus != before { @history.record(before) }
+  if play(before, move) is not none and @circus != before { @history.record(before) }
 }
 
 pub fn undo_last() {
-  @store.read_again()
   var earlier = copy @circus
-  if @history.undo(edit earlier) { @store.set(earlier) }
+  if @history.undo(edit earlier) { _ = play(copy @circus, circus => circus = copy earlier) }
 }
 
 pub fn teach(who: Performer, skill: Skill) { plan(circus => circus.teach(who, skill)) }
@@ -55,31 +59,19 @@ pub fn put_on_bill(slot: Slot, act: Act) { plan(circus => circus.put_on_bill(slo
 pub fn move_act(from: Slot, to: Slot) { plan(circus => circus.move_act(from, to)) }
 pub fn set_price(price: Price) { plan(circus => circus.set_price(price)) }
 
-// Setting out can't be undone, so it's only done with the circus that the player agreed to.
 pub fn set_out(agreed: Circus) {
-  @store.read_again()
-  if @circus != agreed {
-    toasts.show("Another tab has changed the circus, so have another look.", kind: :warning)
-    return
-  }
-
   @history.clear()
-  play(circus => circus.set_out())
+  _ = play(agreed, circus => circus.set_out())
 }
 
-pub fn start_over() {
+pub fn start_over(agreed: Circus) {
   @history.clear()
-  @store.set(Circus(new_seed()))
+  seed = new_seed()
+  _ = play(agreed, circus => circus = Circus(seed))
 }
 
 pub fn set_resting(who: Performer, is_resting: Bool) {
-  play(circus => circus.set_resting(who, is_resting))
+  _ = play(copy @circus, circus => circus.set_resting(who, is_resting))
 }
 
-// Gives the show that `expected` was about to give. Returns none if another tab has moved on since.
-pub fn perform(expected: Circus) -> Show? {
-  @store.change(circus => {
-    if circus != expected { return none }
-    circus.perform() catch _ { return none }
-  })
-}
+pub fn perform() -> Show? { play(copy @circus, circus => circus.perform()) }

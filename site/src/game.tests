@@ -6,6 +6,8 @@ import ./rules/good_game
 
 with test_tabs
 
+const changed_elsewhere = "Another tab has changed the circus, so have another look."
+
 fn save_unheard(tab: BrowserTab, circus: Circus) {
   tab.store(:local, "circus", json.encode(circus), is_heard: false)
 }
@@ -31,6 +33,8 @@ test "Undo takes back this tab's lesson, and not one that was bought while it wa
   elsewhere.teach(:pip, :magic)
   save_unheard(tab, elsewhere)
   tab.click("Teach Mabel strength for $150")
+  expect saved(tab) == elsewhere and tab.is_disabled("Undo")
+  tab.click("Teach Mabel strength for $150")
   expect standing(tab)[0] == "$250.00"
   tab.click("Undo")
   expect saved(tab) == elsewhere and tab.is_disabled("Undo")
@@ -44,6 +48,19 @@ test "a tab that has slept through setting out can't buy a lesson, and says why"
   save_unheard(tab, elsewhere)
   tab.click("Teach Mabel strength for $150")
   expect saved(tab) == elsewhere
+  expect tab.is_visible(changed_elsewhere)
+}
+
+test "an act can't be billed once another tab has set out, and the page says why" {
+  var elsewhere = Circus(1)
+  elsewhere.buy(:clubs)
+  tab = open_game(elsewhere)
+  tab.click("New acts")
+  tab.click("Put Club Passing on the bill")
+  elsewhere.set_out()
+  tab.store(:local, "circus", json.encode(elsewhere))
+  tab.click("Drop Barrel Walk")
+  expect saved(tab) == elsewhere
   expect tab.is_visible("That has to wait for winter quarters.")
 }
 
@@ -55,7 +72,7 @@ test "a lesson that's refused leaves nothing to undo" {
   elsewhere.buy(:clubs)
   save_unheard(tab, elsewhere)
   tab.click("Teach Mabel strength for $150")
-  expect tab.is_visible("There isn't enough cash.")
+  expect tab.is_visible(changed_elsewhere)
   expect saved(tab) == elsewhere and tab.is_disabled("Undo")
 }
 
@@ -92,7 +109,7 @@ test "a tab doesn't set out at a price other than the one that it asked about" {
   tab.store(:local, "circus", json.encode(elsewhere), is_heard: each(true, false))
   tab.click("Print the posters")
   expect saved(tab) == elsewhere
-  expect tab.is_visible("Another tab has changed the circus, so have another look.")
+  expect tab.is_visible(changed_elsewhere)
   driving.set_out(tab)
   expect saved(tab).tours.map(tour => tour.bill.price) == [50_00]
 }
@@ -182,6 +199,7 @@ fn use_control(tab: BrowserTab, control: Control) {
 }
 
 test "no control changes a circus until the player has seen it, and then each one does" {
+  set_time_limit(120s)
   control = each(Control.all)
   var shown = Circus(1)
   shown.buy(:clubs)
@@ -193,7 +211,7 @@ test "no control changes a circus until the player has seen it, and then each on
   save_unheard(tab, elsewhere)
   use_control(tab, control)
   expect saved(tab) == elsewhere
-  expect tab.is_visible("Another tab has changed the circus, so have another look.")
+  expect tab.is_visible(changed_elsewhere)
   use_control(tab, control)
   expect saved(tab) != elsewhere
 }

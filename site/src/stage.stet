@@ -6,6 +6,7 @@ import ./rules/circus { Circus }
 import ./rules/route { Town }
 import ./rules/show { Evening, Show }
 import ./rules/troupe { Performer }
+import ./starting_over
 
 const time_per_act = 1.6s
 
@@ -54,8 +55,10 @@ pub fn raise_curtain() {
   @chosen_slot = 0
 }
 
+// The show waits while the player is asked about starting over, so that the answer is about the
+// same circus as the question.
 task run_the_show {
-  run while @is_performing
+  run while @is_performing and not starting_over.ask.running
   restart on @spotlight
 
   await sleep(time_per_act)
@@ -66,7 +69,7 @@ pub fn finish_night() {
   before = copy game.circus
   town = before.town() else return
   clear()
-  given = game.perform(before) else return
+  given = game.perform() else return
   @receipt = Receipt {
     town,
     show: given,

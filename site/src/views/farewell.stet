@@ -1,5 +1,4 @@
 // The end of the game, and the way to begin another.
-import widgets/dialog
 import ../art/scene { CurtainCall }
 import ../art/tent { Tent }
 import ../game
@@ -7,7 +6,7 @@ import ../rules/bill { bill_size }
 import ../rules/rank { Rank, rank_for }
 import ../rules/show { seats }
 import ../screens
-import ../stage
+import ../starting_over
 import ../words { money, price_tag }
 
 pub view Farewell() {
@@ -32,21 +31,7 @@ pub view Farewell() {
         }
       </ol>
       <button on.click={screens.open(:box_office)}>"See which training paid off"</button>
-      <button class="primary" on.click={await ask_to_start_over()}>"Start a new circus"</button>
+      <button class="primary" on.click={starting_over.ask()}>"Start a new circus"</button>
     </section>
   </div>
-}
-
-pub fn ask_to_start_over() {
-  detail = "This circus and its accounts will be gone for good."
-  if await dialog.confirm(
-    "Start a new circus?",
-    detail: detail,
-    accept: "Start afresh",
-    is_destructive: true,
-  ) {
-    stage.clear()
-    game.start_over()
-    screens.open(:big_top)
-  }
 }

@@ -78,6 +78,19 @@ test "starting over asks first, and stops a show that's under way" {
   expect standing(tab) == ["$700.00", "0", "$0.00"] and tab.is_visible("Winter quarters")
 }
 
+test "a show waits while the player is asked about starting over" {
+  (answer, takings) = each(("Cancel", "$356.00"), ("Start afresh", "$0.00"))
+  tab = open_game(Circus(1))
+  set_out(tab)
+  tab.click("Raise the curtain")
+  tab.click("Start over")
+  wait(60s)
+  expect saved(tab).nights().is_empty()
+  tab.click(answer)
+  wait(60s)
+  expect standing(tab)[2] == takings and saved(tab).is_winter() == (answer == "Start afresh")
+}
+
 test "the help opens and closes" {
   tab = open_game(Circus(1))
   tab.click("How to play")

@@ -2,8 +2,8 @@
 import icons { Icon }
 import ../game
 import ../rules/rank { next_rank }
+import ../starting_over
 import ../words { money, price_tag }
-import ./farewell { ask_to_start_over }
 import ./help { Help }
 
 pub view Masthead() {
@@ -28,7 +28,7 @@ pub view Masthead() {
           class="ghost icon"
           aria-label="Start over"
           data-tip="Start over"
-          on.click={await ask_to_start_over()}
+          on.click={starting_over.ask()}
         >
           <Icon name={icons.rotate_ccw}/>
         </button>
