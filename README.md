@@ -80,8 +80,8 @@ These are **only tested:**
 - That the page shows those casts, shares, refunds and risks. Tests read back every receipt of a
   well-played game, up to a full house, and hold it to the poster and the cash.
 - That the first bill can be cast, and that the seasons come in order.
-- Billing, flair, worth, crowds and fame, against a plain count. That a strain is the chance in a
-  hundred of falling ill, and that the same seed gives the same luck.
+- Billing, flair, worth, crowds and fame, against a plain count. That the risk shown is the
+  chance of falling ill, and that the same seed gives the same luck.
 - That moving an act keeps the others in order, and which reason a refusal gives.
 - The rest of the advice: how many acts somebody is vital to, why an act has no cast, what a lesson
   would do, and the forecast.
@@ -103,8 +103,8 @@ The brief leaves these open.
 - People buy tickets for what's on the poster and the stars who appear, and then get their refunds.
 - Training is judged with the bill, price, fame and absences held as they were. So two people who are
   both needed for an act each get the credit, and two spare understudies get none.
-- If more than two people would wake up unwell, two of them are picked at random. So the risk that
-  the page shows is a little high when the whole company is tired.
+- If more than two people would wake up unwell, two of them are picked at random. The risk that the
+  page shows allows for that, so resting one person can raise the others' a little.
 - If another tab has changed the game, Undo forgets its steps. A click or a yes that was meant for the
   old game does nothing, and the page says why. Two tabs that save within a few milliseconds can still
   lose one change, since a browser has no lock on its storage.

@@ -1,6 +1,6 @@
 import test_tabs { css, open_tab, wait }
 import ./driving { canceled_titles, in_the_ring, note, open_game, saved, set_out, standing }
-import ./rules/absences { unwell }
+import ./rules/absences { risk, unwell }
 
 with test_tabs
 
@@ -65,7 +65,7 @@ test "the risks that the page shows are the ones that the next morning is drawn 
     tab.click("Skip to the takings")
     tab.press("escape")
     circus = saved(tab)
-    expect shown == circus.strains.map(strain => "{strain}% risk tomorrow")
+    expect shown == Performer.all.map(who => "{risk(who, circus.strains)}% risk tomorrow")
     expect circus.absences == unwell(bruno_unwell, night, circus.strains)
   }
 

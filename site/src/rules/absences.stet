@@ -57,3 +57,24 @@ pub fn unwell(seed: u32, night: Int, strains: Strains) -> List<Absence> {
   absences.truncate(most_unwell)
   absences
 }
+
+// The chance in a hundred that `unwell` picks this performer. It's less than their strain, since
+// some are spared when too many are stricken at once.
+pub fn risk(who: Performer, strains: Strains) -> Int {
+  // `chances[n]` is the chance, out of `whole`, that just n of the others are stricken.
+  var chances = [1, 0, 0, 0, 0, 0], whole = 1
+  for other in Performer.all {
+    if other == who { continue }
+    strain = strains[Int(other)]
+    for n in reverse 1..6 {
+      chances[n] = chances[n] * (100 - strain) + chances[n - 1] * strain
+    }
+
+    chances[0] *= 100 - strain
+    whole *= 100
+  }
+
+  var not_spared = 0
+  for n, chance in chances { not_spared += chance * min(most_unwell, n + 1) / (n + 1) }
+  (strains[Int(who)] * not_spared + whole / 2) / whole
+}

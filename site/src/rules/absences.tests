@@ -26,3 +26,25 @@ test "when too many are at risk, nobody is spared more often than the rest" {
     expect 350 < mornings.count(absences => absences.any(it => it.who == who)) < 450
   }
 }
+
+test "a risk is what all 64 ways that the morning could go add up to" (
+  who: Performer,
+  strains: Strains,
+) {
+  var percent = 0.0
+  for stricken in 0..64 {
+    people = Performer.all.filter(it => (stricken >> Int(it)) & 1 == 1)
+    if not people.has(who) { continue }
+    var chance = min(2.0 / F64(people.size), 1.0)
+    for it in Performer.all {
+      strain = F64(strains[Int(it)]) / 100.0
+      chance *= if people.has(it) { strain } else { 1.0 - strain }
+    }
+
+    percent += chance * 100.0
+  }
+
+  expect (F64(risk(who, strains)) - percent).abs() < 0.500_001
+}
+
+expect risk(:pip, [100; 6]) == 33 and risk(:pip, [0, 0, 100, 0, 100, 0]) == 100

@@ -4,7 +4,7 @@ import ./troupe { Level, Performer, Skill, Troupe }
 // A part in an act, for somebody who has at least `level` stars in `skill`.
 pub data Role { title: Text, skill: Skill, level: Level } where level >= 1
 
-// How tired somebody is, as the chance in a hundred that they wake up needing a night off.
+// How tired somebody is, as the chance in a hundred that an ailment strikes them overnight.
 pub type Strain = Int where 0 <= it <= 100
 
 // A strain for each performer.

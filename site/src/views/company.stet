@@ -1,7 +1,7 @@
 // The six performers, each with a button that gives them the night off.
 import ../art/figure { Portrait }
 import ../game
-import ../rules/absences { strains_after }
+import ../rules/absences { risk, strains_after }
 import ../rules/cover { acts_lost_without }
 import ../rules/route { nights_per_tour }
 import ../rules/troupe { Performer }
@@ -50,7 +50,7 @@ view Member(who: Performer) {
 }
 
 view Risk(who: Performer) {
-  live percent = strains_after(game.circus.strains, stage.show, stage.absent)[Int(who)]
+  live percent = risk(who, strains_after(game.circus.strains, stage.show, stage.absent))
 
   <small class="risk" style.--percent="{@percent}%">"{@percent}% risk tomorrow"</small>
 }
