@@ -79,3 +79,29 @@ test "over two tours, the ledger repeats each night's receipt" {
   expect rows[..3].map(row => row.0) == ["Kipper Bay", "Fenchester", "Nether Mud"]
   expect tab.attribute(css(".night.tour-2"), "transform") == some("translate(298 150)")
 }
+
+fn tour_without_bruno(edit circus: Circus) {
+  circus.set_out()
+  for _ in 0..6 {
+    if not circus.absent().has(:bruno) { circus.set_resting(:bruno, true) }
+    _ = circus.perform()
+  }
+}
+
+test "a star that's bought after a tour didn't pay off on that tour" {
+  // Mabel's first star earns $727.41, which is more than the $600 that both cost.
+  var circus = Circus(bruno_unwell)
+  circus.teach(:mabel, :strength)
+  tour_without_bruno(edit circus)
+  circus.teach(:mabel, :strength)
+  tab = open_game(circus)
+  tab.click("Box office")
+  expect tab.texts(css(".course")) == ["Mabel, strength ★★"]
+  expect tab.texts(css(".repayment")) == ["Not toured yet"]
+  set_out(tab)
+  tab.click("Box office")
+  expect tab.texts(css(".repayment")) == ["Not toured yet"]
+  tab.click("Skip to the takings")
+  tab.press("escape")
+  expect tab.texts(css(".repayment")) == ["Paid off on tour 2"]
+}
