@@ -49,8 +49,28 @@ spec fn is_credited(payoff: Payoff, tours: [Tour]) -> Bool {
     and payoff.drawn + payoff.refunds_saved == payoff.by_tour.sum()
 }
 
+// Whether, in the first `count` tours, it was taken on the road with all its stars, and earned its
+// fees.
+spec fn has_paid_off(payoff: Payoff, tours: [Tour], count: Int) -> Bool {
+  payoff.by_tour[..count].sum() >= payoff.fees and any i in 0..count {
+    tours[i].evenings.size > 0 and tours[i].troupe.level(payoff.who, payoff.skill) == payoff.level
+  }
+}
+
+// The tour that's named is the first by whose end it had paid off.
+spec fn is_judged(payoff: Payoff, tours: [Tour]) -> Bool {
+  if payoff.repaid_on() is some(named) {
+    1 <= named <= tours.size
+      and has_paid_off(payoff, tours, named)
+      and every count in 1..named { not has_paid_off(payoff, tours, count) }
+  } else {
+    every count in 1..=tours.size { not has_paid_off(payoff, tours, count) }
+  }
+}
+
 pub fn payoffs(circus: Circus) -> List<Payoff> {
   claim every payoff in result { is_credited(payoff, circus.tours) }
+  claim every payoff in result { is_judged(payoff, circus.tours) }
 
   shows = circus.tours.map(tour => tour.shows())
   Performer.all.flat_map(
