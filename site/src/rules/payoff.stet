@@ -5,6 +5,9 @@ import ./lessons { fee }
 import ./show { Evening, Show }
 import ./troupe { Level, Performer, Skill, Troupe }
 
+// A course hasn't toured until there's been a show with all of its stars. Tours count from 1.
+pub type Verdict = not_toured | not_repaid | repaid(tour: Int)
+
 // All the lessons that one performer has had in one skill. What they earned is split in two ways:
 // into `drawn` and `refunds_saved`, and by tour.
 pub data Payoff {
@@ -16,18 +19,10 @@ pub data Payoff {
   refunds_saved: Int = 0,
   acts_saved: Int = 0,
   by_tour: List<Int> = [],
+  verdict: Verdict = :not_toured,
 }
 
 pub fn Payoff.earned(self) -> Int { @drawn + @refunds_saved }
-
-// The number of the tour by whose end it had earned all its fees.
-pub fn Payoff.repaid_on(self) -> Int? {
-  for tours in 1..=@by_tour.size {
-    if @by_tour[..tours].sum() >= @fees { return tours }
-  }
-
-  none
-}
 
 // What a tour took, less what it would have taken if this performer had had no lessons in the
 // skill.
@@ -59,7 +54,7 @@ spec fn has_paid_off(payoff: Payoff, tours: [Tour], count: Int) -> Bool {
 
 // The tour that's named is the first by whose end it had paid off.
 spec fn is_judged(payoff: Payoff, tours: [Tour]) -> Bool {
-  if payoff.repaid_on() is some(named) {
+  if payoff.verdict is :repaid(named) {
     1 <= named <= tours.size
       and has_paid_off(payoff, tours, named)
       and every count in 1..named { not has_paid_off(payoff, tours, count) }
@@ -83,6 +78,7 @@ pub fn payoffs(circus: Circus) -> List<Payoff> {
 fn payoff_for(who: Performer, skill: Skill, circus: Circus, shows: [List<Show>]) -> Payoff {
   proved require shows == circus.tours.map(tour => tour.shows())
   claim result.who == who and result.skill == skill and is_credited(result, circus.tours)
+  claim is_judged(result, circus.tours)
 
   level = circus.troupe.level(who, skill)
   var payoff = Payoff { who, skill, level, fees: fees_up_to(level, who, skill) }
@@ -93,7 +89,33 @@ fn payoff_for(who: Performer, skill: Skill, circus: Circus, shows: [List<Show>])
     payoff.add_tour(tour, shows[i])
   }
 
+  debut = circus.tours.find_where(
+    tour => not tour.evenings.is_empty() and tour.troupe.level(who, skill) == payoff.level
+  )
+  payoff.verdict = judge(payoff.by_tour, payoff.fees, debut)
   payoff
+}
+
+// `debut` is the index of the first tour that had all the stars. The earlier stars may have earned
+// the fees before that, but the last one can't pay off before it's been used.
+fn judge(by_tour: [Int], fees: Int, debut: Size?) -> Verdict {
+  claim (result is :not_toured) == (debut is none)
+  claim if debut is some(first) and result is :repaid(named) {
+    first < named <= by_tour.size
+      and by_tour[..named].sum() >= fees
+      and every count in first + 1..named { by_tour[..count].sum() < fees }
+  }
+
+  claim if debut is some(first) and result is :not_repaid {
+    every count in first + 1..=by_tour.size { by_tour[..count].sum() < fees }
+  }
+
+  first = debut else return :not_toured
+  for count in first + 1..=by_tour.size {
+    if by_tour[..count].sum() >= fees { return :repaid(count) }
+  }
+
+  :not_repaid
 }
 
 fn fees_up_to(level: Level, who: Performer, skill: Skill) -> Int {

@@ -17,13 +17,20 @@ test "an understudy is credited with the refunds that she saved" {
   [payoff] = payoffs(after_opening_night([(:mabel, :strength)])) else panic("there's one course")
   expect (payoff.fees, payoff.acts_saved) == (150_00, 3)
   expect payoff.refunds_saved == 86 * 141 and payoff.drawn == 3 * (400 - 169)
-  expect payoff.by_tour == [128_19] and payoff.repaid_on() is none
+  expect payoff.by_tour == [128_19] and payoff.verdict == :not_repaid
 }
 
 test "a skill that was never called on earns nothing" {
   [payoff] = payoffs(after_opening_night([(:pip, :aerial), (:pip, :aerial)]))
     else panic("there's one course")
-  expect payoff == Payoff { who: :pip, skill: :aerial, level: 2, fees: 600_00, by_tour: [0] }
+  expect payoff == Payoff {
+    who: :pip,
+    skill: :aerial,
+    level: 2,
+    fees: 600_00,
+    by_tour: [0],
+    verdict: :not_repaid,
+  }
 }
 
 test "a lesson earns nothing on the tours before it" {
@@ -38,8 +45,8 @@ test "a lesson earns nothing on the tours before it" {
 }
 
 test "training is repaid on the tour when its earnings reach its fees" {
-  payoff = Payoff { who: :pip, skill: :magic, level: 1, fees: 150, by_tour: [100, 0, 50, 900] }
-  expect payoff.repaid_on() == some(3)
+  expect judge([100, 0, 50, 900], 150, 0) == :repaid(3)
+  expect judge([100, 0, 50, 900], 150, 3) == :repaid(4)
 }
 
 test "no training ever loses takings" (

@@ -84,6 +84,10 @@ view Repayment(course: Payoff) {
       }
       <span class="mark" style.left="{percent(course.fees)}%"></span>
     </span>
-    if course.repaid_on() is some(tour) { "Paid off on tour {tour}" } else { "Not paid off" }
+    match course.verdict {
+      :not_toured => "Not toured yet"
+      :not_repaid => "Not paid off"
+      :repaid(tour) => "Paid off on tour {tour}"
+    }
   </span>
 }
