@@ -1,4 +1,4 @@
-import test_tabs { css, open_tab }
+import test_tabs { css, open_tab, role, wait }
 import ../driving { open_game, set_out }
 import ../rules/circus { Circus }
 
@@ -104,4 +104,17 @@ test "a star that's bought after a tour didn't pay off on that tour" {
   tab.click("Skip to the takings")
   tab.press("escape")
   expect tab.texts(css(".repayment")) == ["Paid off on tour 2"]
+}
+
+test "what a course earned on each tour can be read with the keyboard" {
+  var circus = Circus(bruno_unwell)
+  circus.teach(:mabel, :strength)
+  tour_without_bruno(edit circus)
+  circus.set_out()
+  tab = open_game(circus)
+  tab.click("Box office")
+  tab.focus(css(".training th:nth-child(6) button"))
+  tab.press("tab")
+  wait(1s)
+  expect tab.texts(role(:tooltip)) == ["Tour 1: $727.41, Tour 2: $0.00"]
 }
