@@ -2,6 +2,7 @@ import json
 import test_tabs { css, open_blank_tab, open_tab }
 import ./driving { canceled_titles, in_the_ring, note, open_game, ticket, titles }
 import ./rules/circus { Circus }
+import ./rules/good_game
 
 with test_tabs
 
@@ -90,4 +91,14 @@ test "the first screen gives a goal, and says where the bill is thinnest" {
   tab = open_tab("/")
   expect tab.texts(css(".goal dd")) == ["$25,000"]
   expect note(tab).starts_with("If Bruno needs a night off, we lose 4 acts.")
+}
+
+test "no tooltip is only for people with a mouse" {
+  // A disabled button's tip and a night's only repeat what's written elsewhere on their screens.
+  excused = "button, .night, [tabindex='0'], [data-tip][tabindex='0'] *"
+  tab = open_game(good_game.after_nights(8))
+  for screen in Screen.all {
+    tab.click(screen.label)
+    expect tab.count(css("[data-tip]")) > 0 and tab.count(css("[data-tip]:not({excused})")) == 0
+  }
 }
