@@ -2,10 +2,11 @@
 // make these pass: if they fail, a change has rewritten the ledgers of the games that people have.
 import json
 import test_tabs { css, open_blank_tab }
-import ../driving { note, standing }
+import ../driving { note, open_game, standing }
 import ../rules/circus { Circus }
 import ../rules/good_game
 import ../rules/payoff { payoffs }
+import ../rules/troupe { Performer }
 
 const old_save: Str = embed "../golden/night_27.json"
 
@@ -59,4 +60,28 @@ test "an old save opens where it was left, with its ledger" with test_tabs {
       expect tab.count(css(".earned.tour-{i + 1}[data-tip='Tour {i + 1}: {money(earned)}']")) >= 1
     }
   }
+}
+
+// The game after some tours, in each of which one more person was off every night.
+fn after_restful_tours(tours: Int) -> Circus {
+  var circus = Circus(1)
+  for _ in 0..tours {
+    circus.set_out()
+    for night in 0..6 {
+      for who in Performer.all[..night + 1] {
+        if not circus.absent().has(who) { circus.set_resting(who, true) }
+      }
+
+      _ = circus.perform()
+    }
+  }
+
+  circus
+}
+
+test "the ledger has room for Little Wading, and for everybody who was off" with test_tabs {
+  tab = open_game(after_restful_tours(1))
+  tab.click("Box office")
+  expect not tab.overflows_horizontally(css(".ledger td", text: "Little Wading"))
+  expect not tab.overflows_horizontally(css(".ledger td", showing: "Suki"))
 }
