@@ -85,3 +85,14 @@ test "the ledger has room for Little Wading, and for everybody who was off" with
   expect not tab.overflows_horizontally(css(".ledger td", text: "Little Wading"))
   expect not tab.overflows_horizontally(css(".ledger td", showing: "Suki"))
 }
+
+test "nothing is cut off in the box office's tables, on any tour or screen" with test_tabs {
+  set_time_limit(120s)
+  games = List.filled_by(5, i => after_restful_tours(i + 1)) + [good_game.after_nights(30)]
+  tab = open_game(games[each(0..games.size)])
+  tab.click("Box office")
+  for width in [1280, 800, 360] {
+    tab.resize(width, 800)
+    expect tab.count(css(".ledger tbody tr")) >= 6 and not tab.overflows_horizontally(css("td"))
+  }
+}
