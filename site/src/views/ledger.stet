@@ -22,8 +22,8 @@ pub view Ledger() {
   live rows = List.filled_by(game.nights.size, i => row_for(i + 1, game.nights[i]))
   live columns = [
     data_table.column("number", "Night", width: 80),
-    data_table.column("town", "Town", width: 130),
-    data_table.column("off", "Off", width: 170),
+    data_table.column("town", "Town", width: 170),
+    data_table.column("off", "Off", width: 170, cell_class: "wrap"),
     data_table.column("canceled", "Canceled", width: 370, cell_class: "wrap"),
     data_table.column("tickets", "Tickets", width: 90),
     data_table.column("price", "Price", width: 90),
