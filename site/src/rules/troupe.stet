@@ -57,6 +57,13 @@ pub fn Troupe.set_level(edit self, who: Performer, skill: Skill, level: Level) {
 
 // Returns the troupe as it would be if one performer had this level in one skill.
 pub fn Troupe.supposing(self, who: Performer, skill: Skill, level: Level) -> Troupe {
+  claim every other: Performer {
+    every art: Skill {
+      result.level(other, art)
+        == if other == who and art == skill { level } else { @level(other, art) }
+    }
+  }
+
   var troupe = self
   troupe.set_level(who, skill, level)
   troupe
