@@ -71,7 +71,8 @@ fn row_for(position: Int, course: Payoff) -> Row {
 
 // The tours' earnings are laid end to end, and a mark shows where they pass the fees.
 view Repayment(course: Payoff) {
-  live earnings = List.filled_by(course.by_tour.size, i => "Tour {i + 1}: {money(course.by_tour[i])}")
+  live earnings =
+    List.filled_by(course.by_tour.size, i => "Tour {i + 1}: {money(course.by_tour[i])}")
   live summary = if @earnings.is_empty() { "Nothing earned yet" } else { @earnings.join(", ") }
 
   fn percent(cents: Int) -> F64 { F64(cents * 100) / F64(max(course.earned(), course.fees)) }
