@@ -4,8 +4,8 @@ Six performers, twelve acts, and somebody always has a sore wrist. It's a game o
 have five tours of six nights in which to take as much money as you can.
 
 - **In winter quarters,** buy lessons and apparatus, put acts on the bill, drag them into order and
-  set the price. In the big top you can give anybody the night off, to rehearse what would happen.
-  Undo takes back any of it until you set out.
+  set the price. Undo takes back any of that until you set out or reload the page. In the big top you
+  can give anybody the night off, to rehearse what would happen.
 - **On tour,** the stage manager recasts every night. Each role raises a performer's risk of waking
   up unwell, so rest your stars in the small towns. Watch the show, or skip to the takings.
 - **The box office** shows which training paid off, by staging every night again without it.
@@ -17,6 +17,18 @@ been tried in Chromium.
     stet test           # runs the tests, some of them in Chromium
     stet prove          # proves the claims
     stet release        # writes the site to site/dist
+
+## Open questions
+
+1. **Should courses share the credit?** Each is judged by taking away that course alone. With Bruno
+   off for a tour, Mabel's star in strength earns $727. If Odile has one too, they earn $20 and $41,
+   and neither has "paid off". People who are all needed for an act each get its whole share, so
+   one game's courses earn $60,293 out of takings of $48,016. Sharing would make the figures add up,
+   but they'd be harder to explain.
+2. **Should each star have its own row in the box office?** A course is all of one performer's
+   lessons in one skill. So a second star that adds nothing has "paid off" after one show, if the
+   first has earned both fees.
+3. **Should Undo outlast a reload?** Its steps aren't saved, so a reload makes a purchase final.
 
 ## The rules that it keeps
 
@@ -42,6 +54,8 @@ The money:
   but a show, a lesson or a purchase changes the cash.
 - What the box office credits to a course, on each tour, is what that tour took less what the same
   nights would have taken without it. Its "bigger crowds" and "refunds saved" add up to the total.
+- A course is said to have paid off on the first tour by whose end it had earned its fees, and had
+  been on the road with all its stars.
 
 Nights off:
 
@@ -49,6 +63,7 @@ Nights off:
   everybody else as they were. No move brings back somebody who's unwell before the night is over.
 - Each role adds two points of strain, up to 100, and a night off or a winter puts it back to four.
   Each morning's ailments are drawn with those strains, and no more than two people are unwell.
+  Counting somebody's roles is only tested.
 
 Winter quarters:
 
@@ -61,9 +76,9 @@ Winter quarters:
   newly beyond the full company.
 - During a tour, the bill and the price are always the ones in that tour's record.
 - A move that's refused changes nothing.
-- The people who are said to be vital to an act are just those without whom it has no cast.
+- The people that the bill says an act can't do without are just those without whom it has no cast.
 - The page never sets out or starts over unless the player has said yes in a dialog. This one
-  rests on Stet's experimental model of a page.
+  rests on Stet's experimental model of a page. That the yes was to that question is only tested.
 
 **Where the proofs stop.** They're about calls that return, and suppose that memory doesn't run out.
 They hold for whatever the tables say, so tests write out the roles, draws, prices, fees, towns and
@@ -75,6 +90,9 @@ billed twice or without its apparatus, and that a tour under way has the bill an
 set out with. A save that fails is set aside. Its cash isn't checked against its ledger, nor its bill
 against its troupe, so a save that's been edited by hand can cheat.
 
+Each move is also checked as it's made: the saved game has to be the one that the player saw. The
+compiler checks that nothing is saved in any other way.
+
 These are **only tested:**
 
 - That the page shows those casts, shares, refunds and risks. Tests read back every receipt of a
@@ -85,8 +103,9 @@ These are **only tested:**
 - That moving an act keeps the others in order, and which reason a refusal gives.
 - The rest of the advice: how many acts somebody is vital to, why an act has no cast, what a lesson
   would do, and the forecast.
-- Which courses the box office lists, their fees and acts saved, and how their earnings are split
-  between the two columns. Adding up the ledger to make the score, and the rank.
+- Which courses the box office lists, their stars, fees and acts saved, and how their earnings are
+  split between the two columns. Whether one that hasn't paid off is marked "Not toured yet". Adding
+  up the ledger to make the score, and the rank.
 - Saving, Undo and two tabs at once. A real save is kept in site/src/golden, and has to go on giving
   the same ledger.
 - All else that the page draws and says. The pictures and their movements were checked by eye, apart
