@@ -8,7 +8,7 @@ have five tours of six nights in which to take as much money as you can.
   can give anybody the night off, to rehearse what would happen.
 - **On tour,** the stage manager recasts every night. Each role raises a performer's risk of waking
   up unwell, so rest your stars in the small towns. Watch the show, or skip to the takings.
-- **The box office** shows which training paid off, by staging every night again without it.
+- **The box office** shows which lessons paid off, by sharing out what training added to each night.
 
 The game is saved in the browser. It's written in Stet, whose pages are experimental, and it has only
 been tried in Chromium.
@@ -18,17 +18,21 @@ been tried in Chromium.
     stet prove          # proves the claims
     stet release        # writes the site to site/dist
 
-## Open questions
+## How a lesson is judged
 
-1. **Should courses share the credit?** Each is judged by taking away that course alone. With Bruno
-   off for a tour, Mabel's star in strength earns $727. If Odile has one too, they earn $20 and $41,
-   and neither has "paid off". People who are all needed for an act each get its whole share, so
-   one game's courses earn $60,293 out of takings of $48,016. Sharing would make the figures add up,
-   but they'd be harder to explain.
-2. **Should each star have its own row in the box office?** A course is all of one performer's
-   lessons in one skill. So a second star that adds nothing has "paid off" after one show, if the
-   first has earned both fees.
-3. **Should Undo outlast a reload?** Its steps aren't saved, so a reload makes a purchase final.
+A lesson is one star that was bought, and has its own row and its own fee. Each night is staged again
+with the first day's troupe, and the same bill, price, fame and absences. What the night really took
+beyond that is its gain, and the lessons share all of it.
+
+- **Refunds saved.** An act is saved if it went on, and the first day's troupe couldn't have cast it.
+  The crowd times its share goes to the bought stars that its cast needed for their roles, in
+  proportion to their fees, and each counts one act saved. An understudy who didn't go on gets nothing.
+- **Bigger crowds** is the rest. It's split among the acts, by the star power that each had over the
+  first day's best cast. An act's part goes to all the bought stars that its cast have in their roles'
+  skills, needed or not, in proportion to their fees.
+- Every split is in whole cents and loses none, and each part is within a cent of its proportion.
+- A lesson is "Not toured yet" until a show has been given since it was bought. It has paid off on
+  the first tour by whose end it had earned its own fee.
 
 ## The rules that it keeps
 
@@ -120,8 +124,6 @@ The brief leaves these open.
 - An act's share follows its draw and its place in the running order. A region's taste and a star's
   flair make the ticket worth more, but don't move the shares.
 - People buy tickets for what's on the poster and the stars who appear, and then get their refunds.
-- Training is judged with the bill, price, fame and absences held as they were. So two people who are
-  both needed for an act each get the credit, and two spare understudies get none.
 - If more than two people would wake up unwell, two of them are picked at random. The risk that the
   page shows allows for that, so resting one person can raise the others' a little.
 - If another tab has changed the game, Undo forgets its steps. A click or a yes that was meant for the
