@@ -1,6 +1,7 @@
 // The bill: twelve acts in their running order, and the price of a ticket. Amounts are in cents.
 import json { Json }
 import ./acts { Act }
+import ./cents { apportion, is_within_a_cent }
 
 pub const bill_size = 12
 pub const lowest_price = 1_00
@@ -76,33 +77,4 @@ pub fn Bill.shares(self) -> List<Size> {
   }
 
   apportion(@price, List.filled_by(bill_size, slot => @billing(slot)))
-}
-
-// Whether `part` is less than a cent from the fraction `weight / whole` of an amount.
-spec fn is_within_a_cent(part: Int, amount: Int, weight: Int, whole: Int) -> Bool {
-  (part - 1) * whole < amount * weight < (part + 1) * whole
-}
-
-// Splits an amount in proportion to the weights. What's lost by rounding one part down is carried
-// to the next, so that no cent goes missing.
-fn apportion(amount: Price, weights: [Int]) -> List<Size> {
-  proved require not weights.is_empty() and every weight in weights { weight >= 1 }
-  claim result.size == weights.size
-  claim result.sum() == amount
-  claim every i in 0..weights.size {
-    is_within_a_cent(result[i], amount, weights[i], weights.sum())
-  }
-
-  whole = weights.sum()
-  var parts = List<Size>(), carry = 0
-  for at, weight in weights {
-    invariant 0 <= carry < whole and parts.sum() * whole + carry == amount * weights[..at].sum()
-    invariant every i in 0..at { is_within_a_cent(parts[i], amount, weights[i], whole) }
-
-    due = amount * weight + carry
-    parts.push(due / whole)
-    carry = due % whole
-  }
-
-  parts
 }
