@@ -1,7 +1,7 @@
 // One night's performance: who goes on, who comes to watch, and what they get back.
 import ./acts { Act, roles_of }
 import ./bill { Bill, Price, bill_size }
-import ./casting { Strains, best_cast, is_cast, star_power }
+import ./casting { Role, Strains, best_cast, is_cast, star_power }
 import ./route { Turnout }
 import ./troupe { Performer, Skill, Troupe }
 
@@ -29,6 +29,11 @@ pub data Evening {
 pub data Turn { act: Act, share: Size, cast: List<Performer>? }
 
 pub fn Turn.is_canceled(self) -> Bool { @cast is none }
+
+pub fn Turn.role_of(self, who: Performer) -> Role? {
+  at = try (try @cast).find(who)
+  roles_of(@act)[at]
+}
 
 pub type Show {
   pub readonly turns: List<Turn>,

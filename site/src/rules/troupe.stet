@@ -68,3 +68,16 @@ pub fn Troupe.supposing(self, who: Performer, skill: Skill, level: Level) -> Tro
   troupe.set_level(who, skill, level)
   troupe
 }
+
+// Returns the troupe without its lessons, which is the first day's. Only a save that's been edited
+// by hand can lack one of the first day's stars, and then this lacks it too.
+pub fn Troupe.untrained(self) -> Troupe {
+  var troupe = self
+  for who in Performer.all {
+    for skill in Skill.all {
+      troupe.set_level(who, skill, min(@level(who, skill), who.first_level(skill)))
+    }
+  }
+
+  troupe
+}
