@@ -1,5 +1,7 @@
-import ./acts { Act }
+import ./acts { Act, roles_of }
+import ./bill { Price, Slot }
 import ./circus { Circus }
+import ./good_game
 import ./lessons { all_lessons }
 import ./troupe { Performer, Skill }
 
@@ -56,4 +58,80 @@ test "two people who were both needed split the act" {
 
 test "stars that were never called on earn nothing" {
   expect opening_night([(:mabel, :strength), (:pip, :aerial)], []).1 == [(0, 0, 0), (0, 0, 0)]
+}
+
+// What a lesson is due before any rounding, and how many times its bigger crowds are rounded.
+data Due { drawn: F64 = 0.0, refunds_saved: F64 = 0.0, acts_saved: Int = 0, roundings: Int = 0 }
+
+// The rule as README.md words it, in fractions of a cent.
+fn plain_dues(troupe: Troupe, bill: Bill, evening: Evening) -> Map<Lesson, Due> {
+  (real, first) = (Show(troupe, bill, evening), Show(Troupe(), bill, evening))
+  var dues = Map<Lesson, Due>(), rest = real.takings() - first.takings()
+  for slot, turn in real.turns {
+    if turn.cast is none or first.turns[slot].cast is not none { continue }
+    rest -= real.crowd * turn.share
+    for (lesson, fraction) in fee_fractions(turn, troupe, only_needed: true) {
+      edit due = dues.get_or_insert(lesson, Due {})
+      due.refunds_saved += F64(real.crowd * turn.share) * fraction
+      due.acts_saved += 1
+    }
+  }
+
+  for slot, turn in real.turns {
+    extra = turn.star_power(troupe) - first.turns[slot].star_power(Troupe())
+    if extra == 0 { continue }
+    for (lesson, fraction) in fee_fractions(turn, troupe, only_needed: false) {
+      edit due = dues.get_or_insert(lesson, Due {})
+      due.drawn += F64(rest * extra) / F64(real.worth - first.worth) * fraction
+      due.roundings += 2
+    }
+  }
+
+  dues
+}
+
+// The cast's bought stars, each with its fraction of all their fees.
+fn fee_fractions(turn: Turn, troupe: Troupe, only_needed: Bool) -> List<(Lesson, F64)> {
+  var bought = List<Lesson>()
+  for i, who in turn.cast else [] {
+    role = roles_of(turn.act)[i]
+    last = if only_needed { role.level } else { troupe.level(who, role.skill) }
+    for star in who.first_level(role.skill) + 1..=last {
+      bought.push(Lesson { who, skill: role.skill, star })
+    }
+  }
+
+  bought.map(lesson => (lesson, F64(lesson.fee()) / F64(bought.sum(it => it.fee()))))
+}
+
+fn check_against_plain_dues(troupe: Troupe, bill: Bill, evening: Evening) {
+  dues = plain_dues(troupe, bill, evening)
+  credits = night_credits(all_lessons(), troupe, bill, evening)
+  expect credits.sum(credit => credit.earned())
+    == Show(troupe, bill, evening).takings() - Show(Troupe(), bill, evening).takings()
+  for i, lesson in all_lessons() {
+    (credit, due) = (credits[i], dues.get(lesson) else Due {})
+    expect credit.acts_saved == due.acts_saved
+    expect (F64(credit.refunds_saved) - due.refunds_saved).abs() <= F64(due.acts_saved)
+    expect (F64(credit.drawn) - due.drawn).abs() <= F64(due.roundings)
+  }
+}
+
+test "any night's credits are what a plain count makes them, within a cent for each split" (
+  taught: List<Lesson>,
+  changes: List<(Slot, Act)>,
+  price: Price,
+  evening: Evening,
+) {
+  var troupe = Troupe(), bill = Bill()
+  for lesson in taught { troupe.set_level(lesson.who, lesson.skill, lesson.star) }
+  for (slot, act) in changes { _ = bill.replace(slot, act) }
+  bill.price = price
+  check_against_plain_dues(troupe, bill, evening)
+}
+
+test "so are the credits for every night of a good game" {
+  for tour in good_game.after_nights(30).tours {
+    for evening in tour.evenings { check_against_plain_dues(tour.troupe, tour.bill, evening) }
+  }
 }
