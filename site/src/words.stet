@@ -2,7 +2,7 @@
 import ./rules/casting { Role }
 import ./rules/circus { Refusal }
 import ./rules/cover { Shortage }
-import ./rules/troupe { Performer }
+import ./rules/troupe { Level, Performer }
 
 // To the cent, as in "$1,250.00".
 pub fn money(cents: Int) -> Text {
@@ -17,6 +17,12 @@ pub fn price_tag(cents: Int) -> Text {
 }
 
 pub fn stars(level: Int) -> Text { "★".repeat(level) }
+
+pub table ordinal(star: Level) -> Str {
+  1    => "1st"
+  2    => "2nd"
+  else => "3rd"
+}
 
 // As in "Mabel, Pip and Suki".
 pub fn listed(items: [Text]) -> Text {

@@ -1,10 +1,14 @@
-import test_tabs { css, open_tab, role, wait }
+import test_tabs { BrowserTab, css, open_tab, role, wait }
 import ../driving { open_game, set_out }
 import ../rules/circus { Circus }
 
 with test_tabs
 
 const bruno_unwell = 36
+
+fn training_rows(tab: BrowserTab) -> List<Text> {
+  tab.texts(css(".training tbody td")).chunks(7).map(row => row.join("|"))
+}
 
 test "before the first night, the box office says that it's empty" {
   tab = open_tab("/")
@@ -28,9 +32,9 @@ test "the totals, the chart, the training and the ledger agree with the night's 
   expect tab.texts(css(".totals dd")) == ["$344.00", "$24.08", "$319.92"]
   expect tab.texts(css(".ledger tbody td"))
     == ["1", "Little Wading", "Bruno", "Custard Pies", "86", "$4.00", "$24.08", "$319.92"]
-  expect tab.texts(css(".training tbody td")).chunks(7).map(row => row.join("|")) == [
-    "Mabel, strength ★|$150|$6.93|$121.26|3|−$21.81|Not paid off",
-    "Pip, aerial ★|$150|$0.00|$0.00|0|−$150.00|Not paid off",
+  expect training_rows(tab) == [
+    "Mabel, 1st star in strength|$150|$6.93|$121.26|3|−$21.81|Not paid off",
+    "Pip, 1st star in aerial|$150|$0.00|$0.00|0|−$150.00|Not paid off",
   ]
   expect tab.count(css(".earned[style*='85.46%']")) == 1
 
@@ -88,25 +92,46 @@ fn tour_without_bruno(edit circus: Circus) {
   }
 }
 
-test "a star that's bought after a tour didn't pay off on that tour" {
+test "a star that's bought after a tour has its own row, and leaves the first star's alone" {
   // Mabel's first star earns $727.41, which is more than the $600 that both cost.
   var circus = Circus(bruno_unwell)
   circus.teach(:mabel, :strength)
   tour_without_bruno(edit circus)
-  circus.teach(:mabel, :strength)
   tab = open_game(circus)
   tab.click("Box office")
-  expect tab.texts(css(".course")) == ["Mabel, strength ★★"]
-  expect tab.texts(css(".repayment")) == ["Not toured yet"]
+  [first] = training_rows(tab) else panic("there's one lesson")
+  expect first.ends_with("|$577.41|Paid off on tour 1")
+  tab.click("Lessons")
+  tab.click("Teach Mabel strength for $450")
+  tab.click("Box office")
+  expect training_rows(tab)
+    == [first, "Mabel, 2nd star in strength|$450|$0.00|$0.00|0|−$450.00|Not toured yet"]
   set_out(tab)
   tab.click("Box office")
-  expect tab.texts(css(".repayment")) == ["Not toured yet"]
+  expect tab.texts(css(".repayment")) == ["Paid off on tour 1", "Not toured yet"]
   tab.click("Skip to the takings")
   tab.press("escape")
-  expect tab.texts(css(".repayment")) == ["Paid off on tour 2"]
+  expect tab.texts(css(".repayment")) == ["Paid off on tour 1", "Not paid off"]
 }
 
-test "what a course earned on each tour can be read with the keyboard" {
+test "a lesson has toured after one show, even if it wasn't called on" {
+  var circus = Circus(1)
+  circus.teach(:mabel, :strength)
+  circus.teach(:pip, :aerial)
+  circus.set_out()
+  expect circus.absent() == []
+  tab = open_game(circus)
+  tab.click("Box office")
+  expect tab.texts(css(".repayment")) == ["Not toured yet", "Not toured yet"]
+  tab.click("Skip to the takings")
+  tab.press("escape")
+  expect training_rows(tab) == [
+    "Mabel, 1st star in strength|$150|$0.00|$0.00|0|−$150.00|Not paid off",
+    "Pip, 1st star in aerial|$150|$0.00|$0.00|0|−$150.00|Not paid off",
+  ]
+}
+
+test "what a lesson earned on each tour can be read with the keyboard" {
   var circus = Circus(bruno_unwell)
   circus.teach(:mabel, :strength)
   tour_without_bruno(edit circus)

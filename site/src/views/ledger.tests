@@ -5,8 +5,10 @@ import test_tabs { css, open_blank_tab }
 import ../driving { note, open_game, standing }
 import ../rules/circus { Circus }
 import ../rules/good_game
+import ../rules/lessons { Lesson }
 import ../rules/payoff { payoffs }
-import ../rules/troupe { Performer }
+import ../rules/show { Show }
+import ../rules/troupe { Performer, Troupe }
 
 const old_save: Str = embed "../golden/night_27.json"
 
@@ -19,6 +21,16 @@ test "an old save's nights took what they took" {
     2_832_00, 1_094_35, 1_360_00, 4_144_00, 438_06, 1_854_20,
     4_443_10, 2_339_30,
   ]
+}
+
+test "an old save's lessons share what it took beyond the first day's troupe" {
+  circus = json.decode<Circus>(old_save)
+  expect circus.tours.sum(tour => tour.evenings.sum(it => Show(Troupe(), tour.bill, it).takings()))
+    == 10_122_02
+  credits = Map.of(payoffs(circus), payoff => (payoff.lesson, payoff.credit))
+  expect credits.size == 10 and credits.values().sum(credit => credit.earned()) == 23_434_33
+  expect credits.get(Lesson { who: :kofi, skill: :tumbling, star: 2 })?.acts_saved == some(18)
+  expect credits.get(Lesson { who: :pip, skill: :strength, star: 1 })?.earned() == some(0)
 }
 
 test "the same seed and the same moves still make the same game" {
@@ -54,9 +66,9 @@ test "an old save opens where it was left, with its ledger" with test_tabs {
     css(".night[data-tip='Grand Spa, without Odile: $1,854.20 taken, $3,985.80 refunded']")
   ) == 1
 
-  // Each course's bar has a piece for each tour.
-  for course in payoffs(json.decode<Circus>(old_save)) {
-    for i, earned in course.by_tour {
+  // Each lesson's bar has a piece for each tour.
+  for payoff in payoffs(json.decode<Circus>(old_save)) {
+    for i, earned in payoff.by_tour {
       expect tab.count(css(".earned.tour-{i + 1}[data-tip='Tour {i + 1}: {money(earned)}']")) >= 1
     }
   }

@@ -1,5 +1,5 @@
-.course, .repayment { display: flex; align-items: center; gap: 0.5rem }
-.course { font-weight: 600 }
+.lesson, .repayment { display: flex; align-items: center; gap: 0.5rem }
+.lesson { font-weight: 600 }
 .repayment { flex-wrap: wrap; color: var(--faint); font-size: 0.8rem }
 .gain { color: var(--green) }
 .loss { color: var(--red) }

@@ -1,12 +1,12 @@
-// A row for each course of lessons, with what it cost and what it has earned.
+// A row for each lesson, with what it cost and what it has earned.
 import fields
 import extra/data_table
 import ../art/figure { Portrait }
 import ../game
 import ../rules/payoff { Payoff, payoffs }
-import ../words { money, price_tag, stars }
+import ../words { money, ordinal, price_tag }
 
-// `position` is where the row's Payoff is in `courses`.
+// `position` is where the row's Payoff is in `judged`.
 data Row {
   position: Int,
   name: Text,
@@ -20,10 +20,10 @@ data Row {
 pub Row is fields.Fields
 
 pub view Training() {
-  live courses = payoffs(game.circus)
-  live rows = List.filled_by(@courses.size, i => row_for(i, @courses[i]))
+  live judged = payoffs(game.circus)
+  live rows = List.filled_by(@judged.size, i => row_for(i, @judged[i]))
   live columns = [
-    data_table.column("name", "Training", width: 240),
+    data_table.column("name", "Training", width: 280),
     data_table.column("fees", "Fees", width: 90),
     data_table.column("drawn", "Bigger crowds", width: 140),
     data_table.column("refunds_saved", "Refunds saved", width: 140),
@@ -41,9 +41,9 @@ pub view Training() {
     empty="Nobody has had a lesson yet."
   >
     view cell(row, field) {
-      course = @courses.get(row.position) else return
+      payoff = @judged.get(row.position) else return
       match field {
-        "name" => <span class="course"><Portrait who={course.who}/> {row.name}</span>
+        "name" => <span class="lesson"><Portrait who={payoff.lesson.who}/> {row.name}</span>
         "fees" => "{price_tag(row.fees)}"
         "drawn" => "{money(row.drawn)}"
         "refunds_saved" => "{money(row.refunds_saved)}"
@@ -51,44 +51,46 @@ pub view Training() {
         "profit" => <b class={if row.profit < 0 { "loss" } else { "gain" }}>
           {money(row.profit)}
         </b>
-        else => <Repayment course={course}/>
+        else => <Repayment payoff={payoff}/>
       }
     }
   </data_table.Table>
 }
 
-fn row_for(position: Int, course: Payoff) -> Row {
+fn row_for(position: Int, payoff: Payoff) -> Row {
+  (lesson, credit) = (payoff.lesson, payoff.credit)
   Row {
     position,
-    name: "{course.who.label}, {course.skill.name} {stars(course.level)}",
-    fees: course.fees,
-    drawn: course.drawn,
-    refunds_saved: course.refunds_saved,
-    acts_saved: course.acts_saved,
-    profit: course.earned() - course.fees,
+    name: "{lesson.who.label}, {ordinal(lesson.star)} star in {lesson.skill.name}",
+    fees: lesson.fee(),
+    drawn: credit.drawn,
+    refunds_saved: credit.refunds_saved,
+    acts_saved: credit.acts_saved,
+    profit: credit.earned() - lesson.fee(),
   }
 }
 
-// The tours' earnings are laid end to end, and a mark shows where they pass the fees.
-view Repayment(course: Payoff) {
+// The tours' earnings are laid end to end, and a mark shows where they pass the fee.
+view Repayment(payoff: Payoff) {
+  live fee = payoff.lesson.fee()
   live earnings =
-    List.filled_by(course.by_tour.size, i => "Tour {i + 1}: {money(course.by_tour[i])}")
+    List.filled_by(payoff.by_tour.size, i => "Tour {i + 1}: {money(payoff.by_tour[i])}")
   live summary = if @earnings.is_empty() { "Nothing earned yet" } else { @earnings.join(", ") }
 
-  fn percent(cents: Int) -> F64 { F64(cents * 100) / F64(max(course.earned(), course.fees)) }
+  fn percent(cents: Int) -> F64 { F64(cents * 100) / F64(max(payoff.credit.earned(), @fee)) }
 
   <span class="repayment">
     <span class="track" role="img" tabindex="0" aria-label={@summary} data-tip={@summary}>
-      for i, earned in course.by_tour key i {
+      for i, earned in payoff.by_tour key i {
         <span
           class="earned tour-{i + 1}"
           style.width="{percent(earned)}%"
           data-tip={@earnings[i]}
         ></span>
       }
-      <span class="mark" style.left="{percent(course.fees)}%"></span>
+      <span class="mark" style.left="{percent(@fee)}%"></span>
     </span>
-    match course.verdict {
+    match payoff.verdict {
       :not_toured => "Not toured yet"
       :not_repaid => "Not paid off"
       :repaid(tour) => "Paid off on tour {tour}"
