@@ -1,6 +1,7 @@
 // The accounts: what each night took, and which training paid off.
 import ../game
-import ../words { money }
+import ../rules/payoff { payoffs }
+import ../words { money, price_tag }
 import ./ledger { Ledger }
 import ./takings_chart { TakingsChart }
 import ./training { Training }
@@ -8,6 +9,10 @@ import ./training { Training }
 live shows = game.nights.map(night => night.show)
 
 pub view BoxOffice() {
+  live judged = payoffs(game.circus)
+  live fees = @judged.sum(it => it.lesson.fee())
+  live earned = @judged.sum(it => it.credit.earned())
+
   <div class="box-office">
     <section class="sheet">
       <header>
@@ -25,11 +30,17 @@ pub view BoxOffice() {
       }
     </section>
     <section class="sheet">
-      <h2>"Which training paid off?"</h2>
+      <header>
+        <h2>"Which training paid off?"</h2>
+        <dl class="training-totals">
+          <div><dt>"Lessons cost"</dt><dd>{price_tag(@fees)}</dd></div>
+          <div><dt>"Lessons earned"</dt><dd>{money(@earned)}</dd></div>
+        </dl>
+      </header>
       <p>
-        "Every night is staged again without the lessons, with the same bill, price, fame and absences, and they're credited with the difference. So two people who are both needed for an act each get the credit, and two spare understudies get none."
+        "The lessons share whatever each night took beyond what the first day's troupe would have taken. A saved act's refunds go to the stars that its cast needed, and bigger crowds to the stars used in the acts that gained star power, in proportion to their fees."
       </p>
-      <Training/>
+      <Training payoffs={@judged}/>
     </section>
     <section class="sheet">
       <h2>"The ledger"</h2>

@@ -14,6 +14,7 @@ test "before the first night, the box office says that it's empty" {
   tab = open_tab("/")
   tab.click("Box office")
   expect tab.texts(css(".totals dd")) == ["$0.00", "$0.00", "$0.00"]
+  expect tab.texts(css(".training-totals dd")) == ["$0", "$0.00"]
   expect tab.is_visible("Nobody has had a lesson yet.")
     and tab.is_visible("No night has been played yet.")
 }
@@ -43,6 +44,21 @@ test "the totals, the chart, the training and the ledger agree with the night's 
   expect tab.attribute(css("rect.kept"), "height") == some("89.5776")
   expect tab.attribute(css("rect.refunded"), "height") == some("6.7424")
   expect tab.count(css(".night circle.bruno")) == 1
+}
+
+test "a spare understudy adds to the lessons' cost, and takes nothing from the one who went on" {
+  var circus = Circus(bruno_unwell)
+  circus.teach(:mabel, :strength)
+  circus.teach(:odile, :strength)
+  circus.set_out()
+  _ = circus.perform()
+  tab = open_game(circus)
+  tab.click("Box office")
+  expect tab.texts(css(".training-totals div")) == ["Lessons cost $300", "Lessons earned $128.19"]
+  expect training_rows(tab) == [
+    "Mabel, 1st star in strength|$150|$6.93|$121.26|3|−$21.81|Not paid off",
+    "Odile, 1st star in strength|$150|$0.00|$0.00|0|−$150.00|Not paid off",
+  ]
 }
 
 test "a tour ends in the box office, where a good understudy has paid off" {

@@ -94,7 +94,7 @@ test "a show waits while the player is asked about starting over" {
 test "the help opens and closes" {
   tab = open_game(Circus(1))
   tab.click("How to play")
-  expect tab.is_visible("Six performers, twelve acts")
+  expect tab.is_visible("Six performers, twelve acts") and tab.is_visible("In the box office")
   tab.click("On with the show")
   expect not tab.is_visible("Six performers, twelve acts")
 }

@@ -37,6 +37,20 @@ pub view Help(on.close) {
         "Every 30 tickets earn a point of fame, and every canceled act loses one. Each point adds 1% to the turnout, up to 100."
       </li>
     </ul>
+    <h3>"In the box office"</h3>
+    <ul>
+      <li>
+        "Each star that you buy is a lesson. The lessons share whatever each night took beyond what the first day's troupe would have taken, and one has paid off when it has earned its own fee."
+      </li>
+      <li>
+        <b>"Refunds saved"</b>
+        " are for the acts that the first day's troupe couldn't have cast. The bought stars that the cast needed split them by their fees, so an understudy who didn't go on gets nothing."
+      </li>
+      <li>
+        <b>"Bigger crowds"</b>
+        " are the rest. That goes to the acts that gained star power, and then to all the stars that their casts have bought in their roles' skills."
+      </li>
+    </ul>
     <footer><button class="primary" on.click={on.close()}>"On with the show"</button></footer>
   </dialog.Dialog>
 }

@@ -59,6 +59,7 @@ test "an old save opens where it was left, with its ledger" with test_tabs {
 
   // The tours sold 660 tickets at $5, 746 at $8, 972 at $11, 1,199 at $16 and 432 at $15.70.
   expect tab.texts(css(".totals dd")) == ["$45,926.40", "$12,370.05", "$33,556.35"]
+  expect tab.texts(css(".training-totals dd")) == ["$4,350", "$23,434.33"]
 
   // Grand Spa's $5,840 of sales are the most, so the chart's scale has to hold them.
   expect tab.texts(css("text.axis")) == ["$0", "$3,000", "$6,000"]

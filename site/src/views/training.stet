@@ -2,11 +2,10 @@
 import fields
 import extra/data_table
 import ../art/figure { Portrait }
-import ../game
-import ../rules/payoff { Payoff, payoffs }
+import ../rules/payoff { Payoff }
 import ../words { money, ordinal, price_tag }
 
-// `position` is where the row's Payoff is in `judged`.
+// `position` is where the row's Payoff is in `payoffs`.
 data Row {
   position: Int,
   name: Text,
@@ -19,9 +18,8 @@ data Row {
 
 pub Row is fields.Fields
 
-pub view Training() {
-  live judged = payoffs(game.circus)
-  live rows = List.filled_by(@judged.size, i => row_for(i, @judged[i]))
+pub view Training(payoffs: [Payoff]) {
+  live rows = List.filled_by(payoffs.size, i => row_for(i, payoffs[i]))
   live columns = [
     data_table.column("name", "Training", width: 280),
     data_table.column("fees", "Fees", width: 90),
@@ -41,7 +39,7 @@ pub view Training() {
     empty="Nobody has had a lesson yet."
   >
     view cell(row, field) {
-      payoff = @judged.get(row.position) else return
+      payoff = payoffs.get(row.position) else return
       match field {
         "name" => <span class="lesson"><Portrait who={payoff.lesson.who}/> {row.name}</span>
         "fees" => "{price_tag(row.fees)}"
