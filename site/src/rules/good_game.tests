@@ -1,5 +1,6 @@
 // A game that's played well, for tests that need full houses, grand acts and large sums.
 import ./circus { Circus }
+import ./troupe { Performer, Skill }
 
 // With this seed, Bruno is unwell on opening night.
 pub const seed = 36
@@ -58,6 +59,27 @@ pub fn after_nights(nights: Int) -> Circus {
     }
 
     if night < nights { _ = circus.perform() }
+  }
+
+  circus
+}
+
+// A whole game in which each winter's cash goes on as many lessons as there's time for.
+pub fn with_most_lessons() -> Circus {
+  var circus = Circus(seed)
+  while circus.is_winter() {
+    for level in 0..3 {
+      for skill in Skill.all {
+        for who in Performer.all {
+          if circus.troupe.level(who, skill) == level and circus.why_not_teach(who, skill) is none {
+            circus.teach(who, skill)
+          }
+        }
+      }
+    }
+
+    circus.set_out()
+    for _ in 0..6 { _ = circus.perform() }
   }
 
   circus

@@ -7,3 +7,14 @@
 .track { position: relative; display: flex; width: 10rem; height: 0.7rem; background: #eadbb8 }
 .earned { background: var(--tour) }
 .mark { position: absolute; inset-block: -0.2rem; width: 2px; background: var(--red) }
+
+.folding { display: none }
+
+/* This is the width at which the data table turns its rows into cards. */
+@media (width <= 48rem) {
+  .whole-row { display: none }
+  .folding { display: flex; justify-content: start; gap: 0.25rem; width: 100%; min-height: 2.5rem; font-size: 0.85rem }
+  .folding small { display: block; color: var(--faint); font-weight: 400 }
+  :global(.training tr:has([aria-expanded])) { padding-block: 0 }
+  :global(.training tr:has([aria-expanded="false"]) .detail) { display: none }
+}

@@ -1,8 +1,10 @@
-// A row for each lesson, with what it cost and what it has earned.
+// A row for each lesson, with what it cost and what it has earned. On a phone a row is folded to
+// its name, verdict and profit, and a tap unfolds the rest.
 import fields
+import icons { Icon }
 import extra/data_table
 import ../art/figure { Portrait }
-import ../rules/payoff { Payoff }
+import ../rules/payoff { Payoff, Verdict }
 import ../words { money, ordinal, price_tag }
 
 // `position` is where the row's Payoff is in `payoffs`.
@@ -19,18 +21,30 @@ data Row {
 pub Row is fields.Fields
 
 pub view Training(payoffs: [Payoff]) {
+  var unfolded = Set<Text>()
+
   live rows = List.filled_by(payoffs.size, i => row_for(i, payoffs[i]))
   live columns = [
     data_table.column("name", "Training", width: 280),
-    data_table.column("fees", "Fees", width: 90),
-    data_table.column("drawn", "Bigger crowds", width: 140),
-    data_table.column("refunds_saved", "Refunds saved", width: 140),
-    data_table.column("acts_saved", "Acts saved", width: 115),
-    data_table.column("profit", "Profit", width: 125),
-    data_table.column("by_tour", "Earnings by tour, against fees", width: 310, has_data: false),
+    data_table.column("fees", "Fees", width: 90, cell_class: "detail"),
+    data_table.column("drawn", "Bigger crowds", width: 140, cell_class: "detail"),
+    data_table.column("refunds_saved", "Refunds saved", width: 140, cell_class: "detail"),
+    data_table.column("acts_saved", "Acts saved", width: 115, cell_class: "detail"),
+    data_table.column("profit", "Profit", width: 125, cell_class: "card-top"),
+    data_table.column(
+      "by_tour",
+      "Earnings by tour, against fees",
+      width: 310,
+      cell_class: "detail",
+      has_data: false,
+    ),
   ]
   live table =
     data_table.table(@rows, row => row.name, @columns, default_sort: "-profit", is_paged: false)
+
+  fn toggle(name: Str) {
+    if @unfolded.has(name) { @unfolded.swap_remove(name) } else { @unfolded.add(name) }
+  }
 
   <data_table.Table
     table={@table}
@@ -41,7 +55,12 @@ pub view Training(payoffs: [Payoff]) {
     view cell(row, field) {
       payoff = payoffs.get(row.position) else return
       match field {
-        "name" => <span class="lesson"><Portrait who={payoff.lesson.who}/> {row.name}</span>
+        "name" => <Heading
+          payoff={payoff}
+          name={row.name}
+          is_unfolded={@unfolded.has(row.name)}
+          on.toggle={toggle(row.name)}
+        />
         "fees" => "{price_tag(row.fees)}"
         "drawn" => "{money(row.drawn)}"
         "refunds_saved" => "{money(row.refunds_saved)}"
@@ -68,6 +87,14 @@ fn row_for(position: Int, payoff: Payoff) -> Row {
   }
 }
 
+view Heading(payoff: Payoff, name: Str, is_unfolded: Bool, on.toggle) {
+  <span class="lesson whole-row"><Portrait who={payoff.lesson.who}/> {name}</span>
+  <button class="lesson folding plain" aria-expanded={is_unfolded} on.click={on.toggle()}>
+    <Icon name={if is_unfolded { icons.chevron_down } else { icons.chevron_right }}/>
+    <span>"{name} " <small>{verdict_words(payoff.verdict)}</small></span>
+  </button>
+}
+
 // The tours' earnings are laid end to end, and a mark shows where they pass the fee.
 view Repayment(payoff: Payoff) {
   live fee = payoff.lesson.fee()
@@ -88,10 +115,12 @@ view Repayment(payoff: Payoff) {
       }
       <span class="mark" style.left="{percent(@fee)}%"></span>
     </span>
-    match payoff.verdict {
-      :not_toured => "Not toured yet"
-      :not_repaid => "Not paid off"
-      :repaid(tour) => "Paid off on tour {tour}"
-    }
+    {verdict_words(payoff.verdict)}
   </span>
+}
+
+table verdict_words(verdict: Verdict) -> Text {
+  :not_toured   => "Not toured yet"
+  :not_repaid   => "Not paid off"
+  :repaid(tour) => "Paid off on tour {tour}"
 }
