@@ -3,6 +3,7 @@ import ../art/figure { costume }
 import ../game
 import ../rules/circus { Night }
 import ../rules/route { Region, nights_per_tour }
+import ../rules/troupe { Performer }
 import ../words { money, names, price_tag }
 
 const left = 56
@@ -49,7 +50,10 @@ pub view TakingsChart() {
   <p class="key">
     <span class="kept-key tour-3">"Takings"</span>
     <span class="refunded-key">"Refunded"</span>
-    <span class="absent-key bruno">"Somebody was off"</span>
+  </p>
+  <p class="key">
+    "Who was off:"
+    for who in Performer.all { <span class="absent-key {costume(who)}">{who.label}</span> }
   </p>
 }
 
