@@ -1,5 +1,7 @@
 .scroller { overflow-x: auto }
-svg { display: block; width: 100%; min-width: 54rem; max-width: none }
+.drawing { display: flex; min-width: 54rem }
+svg { width: 0 }
+.amounts { position: sticky; left: 0; background: var(--sheet) }
 line { stroke: var(--rule); stroke-dasharray: 2 3 }
 text { fill: var(--faint); font-size: 12px }
 .region { font-family: var(--font-heading); font-weight: 700 }
