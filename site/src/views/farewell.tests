@@ -45,6 +45,15 @@ test "the last night leads to the curtain call, and from there to a new circus" 
   expect standing(tab) == ["$700.00", "0", "$0.00"] and tab.is_visible("Set out on tour")
 }
 
+test "the rank is kept back until the last night's receipt is closed" {
+  tab = open_game(good_game.after_nights(29))
+  tab.click("Skip to the takings")
+  expect tab.is_visible(css(".receipt"))
+  for rank in Rank.all { expect not tab.has_text(css("body"), rank.title) }
+  if each(true, false) { tab.click("Take a bow") } else { tab.press("escape") }
+  expect tab.texts(css(".farewell h2")) == ["A Touring Sensation"]
+}
+
 test "the rank goes by the takings, whatever was spent" {
   tab = open_game(good_game.after_nights(30))
   expect standing(tab) == ["$28,965.60", "100", "$48,015.60"]
