@@ -121,3 +121,13 @@ pub fn best_cast(
   all_casts(roles, troupe, absent)
     .min_by(cast => (-star_power(cast, roles, troupe), cast.sum(who => strains[Int(who)])))
 }
+
+// More stars in its roles never take away from a cast's star power.
+pub proof fn stars_add_power(cast: [Performer], roles: [Role], troupe: Troupe, better: Troupe) {
+  require cast.size == roles.size
+  require every i, who in cast {
+    better.level(who, roles[i].skill) >= troupe.level(who, roles[i].skill)
+  }
+
+  claim star_power(cast, roles, better) >= star_power(cast, roles, troupe)
+}

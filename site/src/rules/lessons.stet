@@ -22,11 +22,17 @@ expect fee(:mabel, :aerial, 3) == 800_00 and fee(:mabel, :balance, 2) == 450_00
 // One star that can be bought.
 pub data Lesson { who: Performer, skill: Skill, star: Level } where star > who.first_level(skill)
 
-pub fn Lesson.fee(self) -> Size { fee(@who, @skill, @star) }
+pub fn Lesson.fee(self) -> Size {
+  claim result > 0
+
+  fee(@who, @skill, @star)
+}
 
 pub fn Lesson.is_known_by(self, troupe: Troupe) -> Bool { troupe.level(@who, @skill) >= @star }
 
 pub fn all_lessons() -> List<Lesson> {
+  claim every lesson: Lesson { result.has(lesson) }
+
   var lessons = List<Lesson>()
   for who in Performer.all {
     for skill in Skill.all {

@@ -1,7 +1,7 @@
 // One night's performance: who goes on, who comes to watch, and what they get back.
 import ./acts { Act, roles_of }
 import ./bill { Bill, Price, bill_size }
-import ./casting { Role, Strains, best_cast, is_cast, star_power }
+import ./casting { Role, Strains, best_cast, has_cast, is_cast, star_power, stars_add_power }
 import ./route { Turnout }
 import ./troupe { Performer, Skill, Troupe }
 
@@ -70,6 +70,11 @@ pub fn Show.new(troupe: Troupe, bill: Bill, evening: Evening) -> Show {
   claim every turn in result.turns {
     turn.cast == best_cast(roles_of(turn.act), troupe, evening.absent, evening.strains)
   }
+
+  // The troupe only changes the crowd through its star power.
+  claim result.worth
+    == poster_appeal(bill, evening.taste) + result.turns.sum(turn => turn.star_power(troupe))
+  claim result.crowd == crowd_for(bill.price, result.worth, evening.turnout, evening.fame)
 
   var turns = List<Turn>()
   for slot, share in bill.shares() {
@@ -230,4 +235,76 @@ pub proof fn more_hands_never_cancel(
   }
 
   claim after.refund_each() <= before.refund_each()
+}
+
+// More stars never lower an act's star power or the crowd, and only star power raises the crowd.
+pub proof fn more_stars_draw_more(troupe: Troupe, better: Troupe, bill: Bill, evening: Evening) {
+  require every who: Performer {
+    every skill: Skill { better.level(who, skill) >= troupe.level(who, skill) }
+  }
+
+  spec before = Show(troupe, bill, evening)
+  spec after = Show(better, bill, evening)
+  claim every slot in 0..bill_size {
+    after.turns[slot].star_power(better) >= before.turns[slot].star_power(troupe)
+  }
+
+  claim after.crowd >= before.crowd
+  claim after.crowd == before.crowd or any slot in 0..bill_size {
+    after.turns[slot].star_power(better) > before.turns[slot].star_power(troupe)
+  }
+
+  prove every slot in 0..bill_size {
+    after.turns[slot].star_power(better) >= before.turns[slot].star_power(troupe)
+  } by {
+    best_cast_is_no_weaker(before.turns[slot], after.turns[slot], troupe, better, evening)
+  }
+
+  prove after.worth >= before.worth
+  worth_draws_crowds(bill.price, before.worth, after.worth, evening.turnout, evening.fame)
+}
+
+pub spec fn Turn.has_best_cast(self, troupe: Troupe, evening: Evening) -> Bool {
+  roles = roles_of(@act)
+  chosen = @cast else return not has_cast(roles, troupe, evening.absent)
+  is_cast(chosen, roles, troupe, evening.absent) and every cast: List<Performer> {
+    if is_cast(cast, roles, troupe, evening.absent) {
+      star_power(cast, roles, troupe) <= star_power(chosen, roles, troupe)
+    }
+  }
+}
+
+proof fn best_cast_is_no_weaker(
+  before: Turn,
+  after: Turn,
+  troupe: Troupe,
+  better: Troupe,
+  evening: Evening,
+) {
+  require every who: Performer {
+    every skill: Skill { better.level(who, skill) >= troupe.level(who, skill) }
+  }
+
+  require before.act == after.act
+    and before.has_best_cast(troupe, evening)
+    and after.has_best_cast(better, evening)
+  claim after.star_power(better) >= before.star_power(troupe)
+
+  if before.cast is some(cast) {
+    prove is_cast(cast, roles_of(after.act), better, evening.absent)
+    stars_add_power(cast, roles_of(after.act), troupe, better)
+  }
+}
+
+proof fn worth_draws_crowds(price: Price, less: Worth, more: Worth, turnout: Turnout, fame: Fame) {
+  require less <= more
+  claim crowd_for(price, less, turnout, fame) <= crowd_for(price, more, turnout, fame)
+
+  spec people = turnout * (100 + fame)
+  spec crowd = crowd_for(price, less, turnout, fame)
+  if crowd > 0 {
+    prove crowd * 100 * less <= people * (2 * less - price)
+    prove crowd * 100 <= 2 * people
+    prove crowd * 100 * more <= people * (2 * more - price)
+  }
 }

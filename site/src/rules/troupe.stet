@@ -72,6 +72,12 @@ pub fn Troupe.supposing(self, who: Performer, skill: Skill, level: Level) -> Tro
 // Returns the troupe without its lessons, which is the first day's. Only a save that's been edited
 // by hand can lack one of the first day's stars, and then this lacks it too.
 pub fn Troupe.untrained(self) -> Troupe {
+  claim every who: Performer {
+    every skill: Skill {
+      result.level(who, skill) == min(@level(who, skill), who.first_level(skill))
+    }
+  }
+
   var troupe = self
   for who in Performer.all {
     for skill in Skill.all {
