@@ -72,6 +72,10 @@ pub type Circus {
       every skill: Skill { @troupe.level(who, skill) >= old @troupe.level(who, skill) }
     }
   }
+  // So every tour has the first day's stars, which are what its lessons are judged against.
+  claim every pub method {
+    if old @has_kept_first_stars() { @has_kept_first_stars() }
+  }
   // No move leaves an act on the bill that the full company couldn't give.
   claim every pub method {
     if can_give(old @bill, old @troupe) { can_give(@bill, @troupe) }
@@ -93,7 +97,13 @@ spec fn can_give(bill: Bill, troupe: Troupe) -> Bool {
   every act in bill.acts { has_cast(roles_of(act), troupe, []) }
 }
 
+spec fn Circus.has_kept_first_stars(self) -> Bool {
+  @troupe.has_first_stars() and every tour in @tours { tour.troupe.has_first_stars() }
+}
+
 pub fn Circus.new(seed: u32) -> Circus {
+  claim result.has_kept_first_stars()
+
   Circus {
     seed,
     cash: first_cash,

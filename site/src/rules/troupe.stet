@@ -34,6 +34,10 @@ pub type Troupe { levels: [[Level; 7]; 6] }
 pub Troupe is Json
 
 pub fn Troupe.new() -> Troupe {
+  claim every who: Performer {
+    every skill: Skill { result.level(who, skill) == who.first_level(skill) }
+  }
+
   var troupe = Troupe { levels: [[0; 7]; 6] }
   for who in Performer.all {
     for skill in Skill.all { troupe.set_level(who, skill, who.first_level(skill)) }
@@ -86,4 +90,15 @@ pub fn Troupe.untrained(self) -> Troupe {
   }
 
   troupe
+}
+
+pub spec fn Troupe.has_first_stars(self) -> Bool {
+  every who: Performer {
+    every skill: Skill { @level(who, skill) >= who.first_level(skill) }
+  }
+}
+
+pub proof fn untrained_is_the_first_days(troupe: Troupe) {
+  require troupe.has_first_stars()
+  claim troupe.untrained() == Troupe()
 }
