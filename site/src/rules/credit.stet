@@ -6,7 +6,7 @@ import ./bill { Bill, bill_size }
 import ./casting { has_cast, is_cast, stars_add_power }
 import ./cents { apportion }
 import ./lessons { Lesson }
-import ./show { Evening, Show, Turn, more_hands_never_cancel, more_stars_draw_more }
+import ./show { Evening, Show, Turn, more_hands_never_cancel, more_stars_draw_more, refunded }
 import ./troupe { Troupe }
 
 // What a lesson has earned. `drawn` is the part that came from bigger crowds.
@@ -143,10 +143,6 @@ proof fn gains_add_up(gains: [ActGain], given: Show, without: Show) {
 
   prove gains.sum(gain => gain.refunds_saved)
     == given.crowd * (without.refund_each() - given.refund_each())
-}
-
-spec fn refunded(turn: Turn) -> Int {
-  if turn.cast is none { turn.share } else { 0 }
 }
 
 // A cast that uses no lesson is one that the untrained troupe could have sent on.

@@ -235,6 +235,20 @@ pub proof fn more_hands_never_cancel(
   }
 
   claim after.refund_each() <= before.refund_each()
+
+  refunds_follow_the_acts(before, after)
+}
+
+// What one ticket gets back for this act.
+pub spec fn refunded(turn: Turn) -> Int {
+  if turn.cast is none { turn.share } else { 0 }
+}
+
+proof fn refunds_follow_the_acts(before: Show, after: Show) {
+  require every slot in 0..bill_size { refunded(after.turns[slot]) <= refunded(before.turns[slot]) }
+  claim after.refund_each() <= before.refund_each()
+
+  prove after.turns.sum(turn => refunded(turn)) <= before.turns.sum(turn => refunded(turn))
 }
 
 // More stars never lower an act's star power or the crowd, and only star power raises the crowd.
