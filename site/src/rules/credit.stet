@@ -163,7 +163,8 @@ proof fn gains_come_from_lessons(turn: Turn, without: Turn, troupe: Troupe, even
 
   if turn.cast is some(cast) {
     spec roles = roles_of(turn.act)
-    prove every i, who in cast { turn.role_of(who) == some(roles[i]) }
+
+    // Either a role needs or uses a star beyond the first day's, which is the lesson to credit,
     prove every i, who in cast {
       if roles[i].level > who.first_level(roles[i].skill) {
         is_needed(Lesson { who, skill: roles[i].skill, star: roles[i].level }, turn)
@@ -180,6 +181,7 @@ proof fn gains_come_from_lessons(turn: Turn, without: Turn, troupe: Troupe, even
       }
     }
 
+    // or else the untrained troupe has the same cast, and with the same star power.
     if every i, who in cast { roles[i].level <= who.first_level(roles[i].skill) } {
       prove is_cast(cast, roles, untrained, evening.absent)
     }
@@ -187,7 +189,6 @@ proof fn gains_come_from_lessons(turn: Turn, without: Turn, troupe: Troupe, even
     if every i, who in cast {
       troupe.level(who, roles[i].skill) <= who.first_level(roles[i].skill)
     } {
-      prove is_cast(cast, roles, untrained, evening.absent)
       stars_add_power(cast, roles, troupe, untrained)
     }
   }
@@ -238,14 +239,7 @@ pub fn add_up(lists: [List<Credit>], lesson_count: Size) -> List<Credit> {
   claim result.sum(it => earnings(it)) == lists.sum(credits => credits.sum(it => earnings(it)))
 
   var totals = List.filled(lesson_count, Credit {})
-  for at, credits in lists {
-    invariant totals.size == lesson_count
-    invariant every i, total in totals { earnings(total) == lists[..at].sum(it => earnings(it[i])) }
-    invariant totals.sum(it => earnings(it))
-      == lists[..at].sum(list => list.sum(it => earnings(it)))
-
-    totals = add_each(totals, credits)
-  }
+  for credits in lists { totals = add_each(totals, credits) }
 
   totals
 }
@@ -257,16 +251,9 @@ fn add_each(these: [Credit], those: [Credit]) -> List<Credit> {
   claim result.sum(it => earnings(it))
     == these.sum(it => earnings(it)) + those.sum(it => earnings(it))
 
-  sums = List.filled_by(these.size, i => Credit {
+  List.filled_by(these.size, i => Credit {
     drawn: these[i].drawn + those[i].drawn,
     refunds_saved: these[i].refunds_saved + those[i].refunds_saved,
     acts_saved: these[i].acts_saved + those[i].acts_saved,
   })
-
-  prove every n in 0..=sums.size {
-    sums[..n].sum(it => earnings(it))
-      == these[..n].sum(it => earnings(it)) + those[..n].sum(it => earnings(it))
-  }
-
-  sums
 }

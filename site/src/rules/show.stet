@@ -247,8 +247,6 @@ pub spec fn refunded(turn: Turn) -> Int {
 proof fn refunds_follow_the_acts(before: Show, after: Show) {
   require every slot in 0..bill_size { refunded(after.turns[slot]) <= refunded(before.turns[slot]) }
   claim after.refund_each() <= before.refund_each()
-
-  prove after.turns.sum(turn => refunded(turn)) <= before.turns.sum(turn => refunded(turn))
 }
 
 // More stars never lower an act's star power or the crowd, and only star power raises the crowd.
@@ -317,6 +315,7 @@ proof fn worth_draws_crowds(price: Price, less: Worth, more: Worth, turnout: Tur
   spec people = turnout * (100 + fame)
   spec crowd = crowd_for(price, less, turnout, fame)
   if crowd > 0 {
+    // There's demand for this crowd at the lesser worth, and the demand only grows from there.
     prove crowd * 100 * less <= people * (2 * less - price)
     prove crowd * 100 <= 2 * people
     prove crowd * 100 * more <= people * (2 * more - price)
