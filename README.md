@@ -56,10 +56,17 @@ The money:
   its share, and the sales less those lines are the takings.
 - A night adds just the show that was given to the ledger. No other move changes the ledger, and none
   but a show, a lesson or a purchase changes the cash.
-- What the box office credits to a course, on each tour, is what that tour took less what the same
-  nights would have taken without it. Its "bigger crowds" and "refunds saved" add up to the total.
-- A course is said to have paid off on the first tour by whose end it had earned its fees, and had
-  been on the road with all its stars.
+
+The lessons, in any game whose save hasn't been edited:
+
+- Every star that was bought is listed. On every tour, their earnings add up, to the cent, to what
+  the tour took less what the first day's troupe would have taken.
+- A lesson's "bigger crowds" and "refunds saved" add up to what it earned night by night. On no night
+  is that less than nothing, and it's nothing unless its pupil had the star and performed in its skill.
+- An act is saved just when it went on and the first day's troupe had no cast for it, and it saved
+  the crowd times its share. How much of that goes to which lesson is only tested.
+- A lesson is said to have paid off on the first tour by whose end it had earned its own fee. It's
+  "Not toured yet" just when no show has been given by a troupe that had its star.
 
 Nights off:
 
@@ -107,9 +114,9 @@ These are **only tested:**
 - That moving an act keeps the others in order, and which reason a refusal gives.
 - The rest of the advice: how many acts somebody is vital to, why an act has no cast, what a lesson
   would do, and the forecast.
-- Which courses the box office lists, their stars, fees and acts saved, and how their earnings are
-  split between the two columns. Whether one that hasn't paid off is marked "Not toured yet". Adding
-  up the ledger to make the score, and the rank.
+- That each lesson is listed once, its acts saved, and its own part of each column. Each split is
+  proved to lose no cent and to be within a cent of its weights, but that those are the right fees
+  and star power is tested against a plain count. Adding up the ledger to make the score, and the rank.
 - Saving, Undo and two tabs at once. A real save is kept in site/src/golden, and has to go on giving
   the same ledger.
 - All else that the page draws and says. The pictures and their movements were checked by eye, apart
@@ -124,6 +131,13 @@ The brief leaves these open.
 - An act's share follows its draw and its place in the running order. A region's taste and a star's
   flair make the ticket worth more, but don't move the shares.
 - People buy tickets for what's on the poster and the stars who appear, and then get their refunds.
+- A split's odd cents are carried forward: through the acts in running order, and through the lessons
+  by performer, skill and star. So $11.55 split one to three is $2.88 and $8.67.
+- If a save has been edited to lack one of the first day's stars, the troupe that it's judged against
+  lacks that star too, so that no night's gain is less than nothing.
+- On a phone, a lesson's row has its name, verdict and profit, and a tap unfolds the rest. The chart
+  opens on the latest night's tour, and goes back there after each show.
+- The rank is kept back until the last night's receipt is closed, which a reload also does.
 - If more than two people would wake up unwell, two of them are picked at random. The risk that the
   page shows allows for that, so resting one person can raise the others' a little.
 - If another tab has changed the game, Undo forgets its steps. A click or a yes that was meant for the
