@@ -96,6 +96,10 @@ fn tour_credits(lessons: [Lesson], tour: Tour) -> List<Credit> {
 }
 
 fn has_toured(lesson: Lesson, tours: [Tour]) -> Bool {
+  claim result == any tour in tours {
+    tour.evenings.size > 0 and tour.troupe.level(lesson.who, lesson.skill) >= lesson.star
+  }
+
   tours.any(tour => not tour.evenings.is_empty() and lesson.is_known_by(tour.troupe))
 }
 
