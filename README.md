@@ -5,9 +5,10 @@ have five tours of six nights in which to take as much money as you can.
 
 - **In winter quarters,** buy lessons and apparatus, put acts on the bill, drag them into order and
   set the price. Undo takes back any of that until you set out or reload the page. In the big top you
-  can give anybody the night off, to rehearse what would happen.
+  can give anybody the night off or light duty, to rehearse what would happen.
 - **On tour,** the stage manager recasts every night. Each role raises a performer's risk of waking
-  up unwell, so rest your stars in the small towns. Watch the show, or skip to the takings.
+  up unwell. A night off or light duty lowers it, and each button shows what it would do to tonight's
+  takings and to tomorrow's, so weigh the one against the other. Watch the show, or skip to the takings.
 - **The box office** shows which lessons paid off, by sharing out what training added to each night.
 
 The game is saved in the browser. It's written in Stet, whose pages are experimental, and it has only
@@ -18,11 +19,32 @@ been tried in Chromium.
     stet prove          # proves the claims
     stet release        # writes the site to site/dist
 
+## Light duty
+
+On tour, anybody who isn't unwell can be put on light duty for one night, and two at most can be on it.
+Nobody is both resting and on light duty: choosing one ends the other, and "Call back" means full duty.
+
+- They're still available, so no act is canceled for it. For each act, the stage manager picks a
+  complete cast with the fewest of them, then the most star power, then the least tired.
+- After the show their strain is halved, rounding down but never below four. Then each role adds its
+  usual two points.
+
+## The figures
+
+- **Tonight's takings** are to the cent, as things stand.
+- **Tomorrow's expected takings** are to the nearest dollar. They're the next town's takings, averaged
+  over every set of people who could wake up unwell, each weighted by its chance. They use the fame and
+  strains that tonight would leave, with nobody resting or on light duty, and never the game's luck.
+- Each button that can be pressed shows how much it would change both figures, as they're shown.
+- A tour's last night has only tonight's figures, since winter rests everybody. Winter has neither.
+
 ## How a lesson is judged
 
 A lesson is one star that was bought, and has its own row and its own fee. Each night is staged again
-with the first day's troupe, and the same bill, price, fame and absences. What the night really took
-beyond that is its gain, and the lessons share all of it.
+with the first day's troupe, and the same bill, price, fame, absences and light duty. In each act, that
+troupe must also do without anybody on light duty whom the real cast did without, so an understudy is
+credited for letting a colleague sit out. What the night really took beyond that is its gain, and the
+lessons share all of it.
 
 - **Refunds saved.** An act is saved if it went on, and the first day's troupe couldn't have cast it.
   The crowd times its share goes to the bought stars that its cast needed for their roles, in
