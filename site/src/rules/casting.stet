@@ -96,21 +96,38 @@ pub fn star_power(cast: [Performer], roles: [Role], troupe: Troupe) -> Int {
   total
 }
 
-// Returns the cast with the most star power, and of those the least tired.
+// How many of a cast are on light duty.
+pub fn light_count(cast: [Performer], light_duty: [Performer]) -> Int {
+  cast.count(who => light_duty.has(who))
+}
+
+// Returns the cast with the fewest people on light duty, then the most star power, and then the
+// least tired.
 pub fn best_cast(
   roles: [Role],
   troupe: Troupe,
   absent: [Performer],
   strains: Strains,
+  light_duty: [Performer] = [],
 ) -> List<Performer>? {
   claim if result is some(cast) { is_cast(cast, roles, troupe, absent) }
   claim if result is none {
     every cast: List<Performer> { not is_cast(cast, roles, troupe, absent) }
   }
 
+  // No act uses more people on light duty than it has to.
   claim if result is some(chosen) {
     every cast: List<Performer> {
       if is_cast(cast, roles, troupe, absent) {
+        cast.count(who => light_duty.has(who)) >= chosen.count(who => light_duty.has(who))
+      }
+    }
+  }
+
+  claim if result is some(chosen) {
+    every cast: List<Performer> {
+      if is_cast(cast, roles, troupe, absent)
+          and light_count(cast, light_duty) == light_count(chosen, light_duty) {
         star_power(cast, roles, troupe) < star_power(chosen, roles, troupe)
           or (star_power(cast, roles, troupe) == star_power(chosen, roles, troupe)
             and cast.sum(who => strains[Int(who)]) >= chosen.sum(who => strains[Int(who)]))
@@ -118,8 +135,13 @@ pub fn best_cast(
     }
   }
 
-  all_casts(roles, troupe, absent)
-    .min_by(cast => (-star_power(cast, roles, troupe), cast.sum(who => strains[Int(who)])))
+  all_casts(roles, troupe, absent).min_by(
+    cast => (
+      light_count(cast, light_duty),
+      -star_power(cast, roles, troupe),
+      cast.sum(who => strains[Int(who)]),
+    )
+  )
 }
 
 // More stars in its roles never take away from a cast's star power.

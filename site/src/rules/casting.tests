@@ -52,3 +52,36 @@ test "no cast of three has more star power than the one that's chosen" (
   chosen = best_cast(roles, troupe, [absent], fresh)
   expect chosen.map(cast => star_power(cast, roles, troupe)) == best
 }
+
+test "a specialist on light duty goes on only if nobody else can" {
+  roles = [role(:juggling, 1)]
+  expect best_cast(roles, Troupe(), [], fresh, light_duty: [:kofi]) == some([:pip])
+  expect best_cast(roles, Troupe(), [:pip], fresh, light_duty: [:kofi]) == some([:kofi])
+  expect best_cast(roles, Troupe(), [], fresh, light_duty: [:pip, :kofi]) == some([:kofi])
+}
+
+test "casts are ranked by light duty, star power, strain, and then the company's order" (
+  troupe: Troupe,
+  roles: [Role; 2],
+  absent: Performer,
+  light_duty: [Performer; 2],
+  strains: Strains,
+) {
+  var ranked = List<((Int, Int, Int), List<Performer>)>()
+  for a in Performer.all {
+    for b in Performer.all {
+      (first, second) = (troupe.level(a, roles[0].skill), troupe.level(b, roles[1].skill))
+      if a == b or [a, b].has(absent) or first < roles[0].level or second < roles[1].level {
+        continue
+      }
+
+      eased = [a, b].filter(who => light_duty.has(who)).size
+      ranked.push(
+        ((eased, -flair(first) - flair(second), strains[Int(a)] + strains[Int(b)]), [a, b])
+      )
+    }
+  }
+
+  ranked.sort_by(it => it.0)
+  expect best_cast(roles, troupe, [absent], strains, light_duty) == ranked.first().map(it => it.1)
+}
