@@ -1,12 +1,13 @@
 // How one night's gain is shared among the lessons. The gain is what the night took, less what the
-// untrained troupe would have taken with the same bill, price, fame and absences. Amounts are in
-// cents, and a list of credits has one for each of the `lessons`, in their order.
+// untrained troupe would have taken with the same bill, price, fame, absences and light duty, and
+// with the same people sitting each act out. Amounts are in cents, and a list of credits has one
+// for each of the `lessons`, in their order.
 import ./acts { roles_of }
 import ./bill { Bill, bill_size }
 import ./casting { has_cast, is_cast, stars_add_power }
 import ./cents { apportion }
 import ./lessons { Lesson }
-import ./show { Evening, Show, Turn, more_hands_never_cancel, more_stars_draw_more, refunded }
+import ./show { Evening, Show, Turn, more_stars_draw_more, refunded }
 import ./troupe { Troupe }
 
 // What a lesson has earned. `drawn` is the part that came from bigger crowds.
@@ -22,7 +23,8 @@ data ActGain { turn: Turn, is_saved: Bool, refunds_saved: Int, drawn: Int }
 
 // Only the claims use this. It isn't a spec function, since one of those can't build a Show.
 pub fn night_gain(troupe: Troupe, bill: Bill, evening: Evening) -> Int {
-  Show(troupe, bill, evening).takings() - Show(troupe.untrained(), bill, evening).takings()
+  given = Show(troupe, bill, evening)
+  given.takings() - given.restaged(troupe.untrained(), bill, evening).takings()
 }
 
 pub spec fn lists_all_known(lessons: [Lesson], troupe: Troupe) -> Bool {
@@ -83,7 +85,11 @@ fn act_gains(troupe: Troupe, bill: Bill, evening: Evening) -> List<ActGain> {
   claim every gain in result {
     gain.is_saved
         == (gain.turn.cast is not none
-          and not has_cast(roles_of(gain.turn.act), troupe.untrained(), evening.absent))
+          and not has_cast(
+            roles_of(gain.turn.act),
+            troupe.untrained(),
+            evening.sparing(gain.turn).absent,
+          ))
       and gain.refunds_saved == if gain.is_saved { show.crowd * gain.turn.share } else { 0 }
   }
 
@@ -92,13 +98,12 @@ fn act_gains(troupe: Troupe, bill: Bill, evening: Evening) -> List<ActGain> {
 
   untrained = troupe.untrained()
   given = Show(troupe, bill, evening)
-  without = Show(untrained, bill, evening)
+  without = given.restaged(untrained, bill, evening)
   extra_power = List.filled_by(
     bill_size,
     slot => given.turns[slot].star_power(troupe) - without.turns[slot].star_power(untrained),
   )
 
-  proof more_hands_never_cancel(untrained, troupe, bill, evening, evening)
   proof more_stars_draw_more(untrained, troupe, bill, evening)
 
   // Apart from the acts that were saved, the gain is what the extra people paid for the others.
@@ -151,7 +156,7 @@ proof fn gains_come_from_lessons(turn: Turn, without: Turn, troupe: Troupe, even
 
   require turn.act == without.act
     and turn.has_best_cast(troupe, evening)
-    and without.has_best_cast(untrained, evening)
+    and without.has_best_cast(untrained, evening.sparing(turn))
 
   claim if turn.star_power(troupe) > without.star_power(untrained) {
     any lesson: Lesson { is_used(lesson, turn, troupe) }
@@ -183,7 +188,7 @@ proof fn gains_come_from_lessons(turn: Turn, without: Turn, troupe: Troupe, even
 
     // or else the untrained troupe has the same cast, and with the same star power.
     if every i, who in cast { roles[i].level <= who.first_level(roles[i].skill) } {
-      prove is_cast(cast, roles, untrained, evening.absent)
+      prove is_cast(cast, roles, untrained, evening.sparing(turn).absent)
     }
 
     if every i, who in cast {

@@ -3,6 +3,7 @@ import ./bill { Price, Slot }
 import ./circus { Circus }
 import ./good_game
 import ./lessons { all_lessons }
+import ./show { crowd_for }
 import ./troupe { Performer, Skill }
 
 // The opening night's crowd, and each lesson's refunds saved, bigger crowds and acts saved. In a
@@ -11,6 +12,7 @@ fn opening_night(
   taught: [(Performer, Skill)],
   off: [Performer],
   swap: (Act, Act)? = none,
+  light_duty: [Performer] = [],
 ) -> (Int, List<(Int, Int, Int)>) {
   var circus = Circus(1)
   for (who, skill) in taught { circus.teach(who, skill) }
@@ -18,7 +20,7 @@ fn opening_night(
     circus.put_on_bill(circus.bill.acts.find(dropped) else panic("it's on the first bill"), added)
   }
 
-  evening = circus.rehearsal(off)
+  evening = Evening { ..circus.rehearsal(off), light_duty }
   lessons = all_lessons().filter(lesson => lesson.is_known_by(circus.troupe))
   credits = night_credits(lessons, circus.troupe, circus.bill, evening)
   crowd = Show(circus.troupe, circus.bill, evening).crowd
@@ -60,15 +62,43 @@ test "stars that were never called on earn nothing" {
   expect opening_night([(:mabel, :strength), (:pip, :aerial)], []).1 == [(0, 0, 0), (0, 0, 0)]
 }
 
+test "an understudy is credited for letting a colleague sit out" {
+  expect opening_night([(:mabel, :strength)], [], light_duty: [:bruno]) == (86, [(121_26, 5_18, 3)])
+}
+
+test "light duty earns nothing for a lesson that had no part in it" {
+  expect opening_night([(:mabel, :strength)], [], light_duty: [:kofi]) == (86, [(0, 0, 0)])
+}
+
+// The first day's troupe on the same night: each act's star power, or none if it's canceled, and
+// the takings. Each act is taken from a whole show, in which those who sat it out are off.
+fn plain_first_day(real: Show, troupe: Troupe, bill: Bill, evening: Evening) -> (List<Int?>, Int) {
+  var powers = List<Int?>(), worth = real.worth, kept = 0
+  for slot, turn in real.turns {
+    var absent = copy evening.absent
+    for who in evening.light_duty {
+      if turn.role_of(who) is none { absent.push(who) }
+    }
+
+    first = Show(Troupe(), bill, Evening { ..evening, absent }).turns[slot]
+    powers.push(first.cast.map(_ => first.star_power(Troupe())))
+    worth += first.star_power(Troupe()) - turn.star_power(troupe)
+    if first.cast is not none { kept += first.share }
+  }
+
+  (powers, crowd_for(bill.price, worth, evening.turnout, evening.fame) * kept)
+}
+
 // What a lesson is due before any rounding, and how many times its bigger crowds are rounded.
 data Due { drawn: F64 = 0.0, refunds_saved: F64 = 0.0, acts_saved: Int = 0, roundings: Int = 0 }
 
 // The rule as README.md words it, in fractions of a cent.
 fn plain_dues(troupe: Troupe, bill: Bill, evening: Evening) -> Map<Lesson, Due> {
-  (real, first) = (Show(troupe, bill, evening), Show(Troupe(), bill, evening))
-  var dues = Map<Lesson, Due>(), rest = real.takings() - first.takings()
+  real = Show(troupe, bill, evening)
+  (first_powers, first_takings) = plain_first_day(real, troupe, bill, evening)
+  var dues = Map<Lesson, Due>(), rest = real.takings() - first_takings
   for slot, turn in real.turns {
-    if turn.cast is none or first.turns[slot].cast is not none { continue }
+    if turn.cast is none or first_powers[slot] is not none { continue }
     rest -= real.crowd * turn.share
     for (lesson, fraction) in fee_fractions(turn, troupe, only_needed: true) {
       edit due = dues.get_or_insert(lesson, Due {})
@@ -77,12 +107,13 @@ fn plain_dues(troupe: Troupe, bill: Bill, evening: Evening) -> Map<Lesson, Due> 
     }
   }
 
+  all_extra = real.turns.sum(turn => turn.star_power(troupe)) - first_powers.sum(it => it else 0)
   for slot, turn in real.turns {
-    extra = turn.star_power(troupe) - first.turns[slot].star_power(Troupe())
+    extra = turn.star_power(troupe) - (first_powers[slot] else 0)
     if extra == 0 { continue }
     for (lesson, fraction) in fee_fractions(turn, troupe, only_needed: false) {
       edit due = dues.get_or_insert(lesson, Due {})
-      due.drawn += F64(rest * extra) / F64(real.worth - first.worth) * fraction
+      due.drawn += F64(rest * extra) / F64(all_extra) * fraction
       due.roundings += 2
     }
   }
@@ -107,8 +138,13 @@ fn fee_fractions(turn: Turn, troupe: Troupe, only_needed: Bool) -> List<(Lesson,
 fn check_against_plain_dues(troupe: Troupe, bill: Bill, evening: Evening) {
   dues = plain_dues(troupe, bill, evening)
   credits = night_credits(all_lessons(), troupe, bill, evening)
-  expect credits.sum(credit => credit.earned())
-    == Show(troupe, bill, evening).takings() - Show(Troupe(), bill, evening).takings()
+  real = Show(troupe, bill, evening)
+  first_takings = plain_first_day(real, troupe, bill, evening).1
+  expect credits.sum(credit => credit.earned()) == real.takings() - first_takings
+  if evening.light_duty.is_empty() {
+    expect first_takings == Show(Troupe(), bill, evening).takings()
+  }
+
   for i, lesson in all_lessons() {
     (credit, due) = (credits[i], dues.get(lesson) else Due {})
     expect credit.acts_saved == due.acts_saved
@@ -133,5 +169,15 @@ test "any night's credits are what a plain count makes them, within a cent for e
 test "so are the credits for every night of a good game" {
   for tour in good_game.after_nights(30).tours {
     for evening in tour.evenings { check_against_plain_dues(tour.troupe, tour.bill, evening) }
+  }
+}
+
+test "and for its grandest nights, with any one or two on light duty" {
+  tour = good_game.after_nights(30).tours[each(3, 4)]
+  for first in Performer.all {
+    for second in Performer.all[Int(first)..] {
+      light_duty = Performer.all.filter(who => who == first or who == second)
+      check_against_plain_dues(tour.troupe, tour.bill, Evening { ..tour.evenings[1], light_duty })
+    }
   }
 }

@@ -1,7 +1,9 @@
 // One night's performance: who goes on, who comes to watch, and what they get back.
 import ./acts { Act, roles_of }
 import ./bill { Bill, Price, bill_size }
-import ./casting { Role, Strains, best_cast, has_cast, is_cast, star_power, stars_add_power }
+import ./casting {
+  Role, Strains, best_cast, has_cast, is_cast, light_count, star_power, stars_add_power,
+}
 import ./route { Turnout }
 import ./troupe { Performer, Skill, Troupe }
 
@@ -23,12 +25,32 @@ pub data Evening {
   fame: Fame,
   absent: List<Performer>,
   strains: Strains,
+  light_duty: List<Performer> = [],
+}
+
+fn Evening.cast_for(self, act: Act, troupe: Troupe) -> List<Performer>? {
+  best_cast(roles_of(act), troupe, @absent, @strains, @light_duty)
+}
+
+// The same evening for one act, without anybody on light duty whom this turn did without.
+pub fn Evening.sparing(self, turn: Turn) -> Evening {
+  claim every who: Performer {
+    result.absent.has(who)
+      == (@absent.has(who)
+        or (@light_duty.has(who) and not (turn.cast is some(cast) and cast.has(who))))
+  }
+
+  claim result == Evening { ..self, absent: result.absent }
+
+  Evening { ..self, absent: @absent + @light_duty.filter(who => not turn.has(who)) }
 }
 
 // An act as it's given on one night. It has no cast if it's canceled.
 pub data Turn { act: Act, share: Size, cast: List<Performer>? }
 
 pub fn Turn.is_canceled(self) -> Bool { @cast is none }
+
+fn Turn.has(self, who: Performer) -> Bool { @cast is some(cast) and cast.has(who) }
 
 pub fn Turn.role_of(self, who: Performer) -> Role? {
   at = try (try @cast).find(who)
@@ -68,7 +90,8 @@ pub fn Show.new(troupe: Troupe, bill: Bill, evening: Evening) -> Show {
 
   // Of the casts that can be made, the stage manager picks the best.
   claim every turn in result.turns {
-    turn.cast == best_cast(roles_of(turn.act), troupe, evening.absent, evening.strains)
+    turn.cast
+      == best_cast(roles_of(turn.act), troupe, evening.absent, evening.strains, evening.light_duty)
   }
 
   // The troupe only changes the crowd through its star power.
@@ -79,8 +102,36 @@ pub fn Show.new(troupe: Troupe, bill: Bill, evening: Evening) -> Show {
   var turns = List<Turn>()
   for slot, share in bill.shares() {
     act = bill.acts[slot]
-    cast = best_cast(roles_of(act), troupe, evening.absent, evening.strains)
-    turns.push(Turn { act, share, cast })
+    turns.push(Turn { act, share, cast: evening.cast_for(act, troupe) })
+  }
+
+  show_of(turns, troupe, bill, evening)
+}
+
+// This show as another troupe would have given it. In each act, they too have to do without
+// anybody on light duty who sat it out.
+pub fn Show.restaged(self, troupe: Troupe, bill: Bill, evening: Evening) -> Show {
+  proved require @price == bill.price
+  claim result.price == bill.price
+  claim every slot, turn in @turns {
+    result.turns[slot].act == turn.act
+      and result.turns[slot].share == turn.share
+      and result.turns[slot].cast == evening.sparing(turn).cast_for(turn.act, troupe)
+  }
+
+  claim result.worth
+    == poster_appeal(bill, evening.taste) + result.turns.sum(turn => turn.star_power(troupe))
+  claim result.crowd == crowd_for(bill.price, result.worth, evening.turnout, evening.fame)
+
+  turns =
+    @turns.map(turn => Turn { ..turn, cast: evening.sparing(turn).cast_for(turn.act, troupe) })
+  show_of(turns, troupe, bill, evening)
+}
+
+fn show_of(take turns: List<Turn>, troupe: Troupe, bill: Bill, evening: Evening) -> Show {
+  proved require turns.size == bill_size and turns.sum(turn => turn.share) == bill.price
+  proved require every turn in turns {
+    if turn.cast is some(cast) { cast.size == roles_of(turn.act).size }
   }
 
   stars = turns.sum(turn => turn.star_power(troupe))
@@ -210,9 +261,7 @@ pub fn Show.fame_after(self, before: Fame) -> Fame {
   (before + @crowd / 30 - @canceled()).clamp(0, top_fame)
 }
 
-pub fn Show.roles_played(self, who: Performer) -> Int {
-  @turns.count(turn => turn.cast is some(cast) and cast.has(who))
-}
+pub fn Show.roles_played(self, who: Performer) -> Int { @turns.count(turn => turn.has(who)) }
 
 // More stars, or fewer people off, never cancel an act or add to a refund.
 pub proof fn more_hands_never_cancel(
@@ -239,6 +288,27 @@ pub proof fn more_hands_never_cancel(
   refunds_follow_the_acts(before, after)
 }
 
+// Light duty never cancels an act or changes a refund.
+pub proof fn light_duty_cancels_nothing(
+  troupe: Troupe,
+  bill: Bill,
+  evening: Evening,
+  other: Evening,
+) {
+  require other == Evening { ..evening, light_duty: other.light_duty }
+
+  spec before = Show(troupe, bill, evening)
+  spec after = Show(troupe, bill, other)
+  claim every slot in 0..bill_size {
+    (after.turns[slot].cast is none) == (before.turns[slot].cast is none)
+  }
+
+  claim after.refund_each() == before.refund_each()
+
+  more_hands_never_cancel(troupe, troupe, bill, evening, other)
+  more_hands_never_cancel(troupe, troupe, bill, other, evening)
+}
+
 // What one ticket gets back for this act.
 pub spec fn refunded(turn: Turn) -> Int {
   if turn.cast is none { turn.share } else { 0 }
@@ -249,14 +319,15 @@ proof fn refunds_follow_the_acts(before: Show, after: Show) {
   claim after.refund_each() <= before.refund_each()
 }
 
-// More stars never lower an act's star power or the crowd, and only star power raises the crowd.
+// A show that's restaged with fewer stars never has more star power in an act, or a bigger crowd,
+// and only star power makes a difference to the crowd.
 pub proof fn more_stars_draw_more(troupe: Troupe, better: Troupe, bill: Bill, evening: Evening) {
   require every who: Performer {
     every skill: Skill { better.level(who, skill) >= troupe.level(who, skill) }
   }
 
-  spec before = Show(troupe, bill, evening)
   spec after = Show(better, bill, evening)
+  spec before = after.restaged(troupe, bill, evening)
   claim every slot in 0..bill_size {
     after.turns[slot].star_power(better) >= before.turns[slot].star_power(troupe)
   }
@@ -281,7 +352,9 @@ pub spec fn Turn.has_best_cast(self, troupe: Troupe, evening: Evening) -> Bool {
   chosen = @cast else return not has_cast(roles, troupe, evening.absent)
   is_cast(chosen, roles, troupe, evening.absent) and every cast: List<Performer> {
     if is_cast(cast, roles, troupe, evening.absent) {
-      star_power(cast, roles, troupe) <= star_power(chosen, roles, troupe)
+      light_count(cast, evening.light_duty) > light_count(chosen, evening.light_duty)
+        or (light_count(cast, evening.light_duty) == light_count(chosen, evening.light_duty)
+          and star_power(cast, roles, troupe) <= star_power(chosen, roles, troupe))
     }
   }
 }
@@ -298,7 +371,7 @@ proof fn best_cast_is_no_weaker(
   }
 
   require before.act == after.act
-    and before.has_best_cast(troupe, evening)
+    and before.has_best_cast(troupe, evening.sparing(after))
     and after.has_best_cast(better, evening)
   claim after.star_power(better) >= before.star_power(troupe)
 

@@ -100,3 +100,13 @@ test "any bill's worth, crowd and fame are what a plain count makes them" (
   canceled = show.turns.count(turn => turn.cast is none)
   expect show.fame_after(evening.fame) == max(0, min(100, evening.fame + crowd / 30 - canceled))
 }
+
+test "light duty recasts what it can, and cancels nothing" {
+  evening = Evening { turnout: 70, taste: :juggling, fame: 0, absent: [], strains: [4; 6] }
+  usual = Show(Troupe(), Bill(), evening)
+  show = Show(Troupe(), Bill(), Evening { ..evening, light_duty: [:kofi] })
+  expect show.turns.filter(turn => turn.has(:kofi)).map(turn => turn.act) == [:cartwheels]
+  expect show.turns.filter(turn => not usual.turns.has(turn)).map(turn => turn.act)
+    == [:cascade, :hats, :plates]
+  expect (show.canceled(), show.crowd, show.takings()) == (0, 86, 344_00)
+}
