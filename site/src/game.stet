@@ -2,6 +2,7 @@
 import storage
 import extra/undo
 import widgets/toasts
+import ./rules/absences { Duty }
 import ./rules/acts { Act, Apparatus }
 import ./rules/bill { Price, Slot }
 import ./rules/circus { Circus, Refusal }
@@ -70,8 +71,8 @@ pub fn start_over(agreed: Circus) {
   _ = play(agreed, circus => circus = Circus(seed))
 }
 
-pub fn set_resting(who: Performer, is_resting: Bool) {
-  _ = play(copy @circus, circus => circus.set_resting(who, is_resting))
+pub fn set_duty(who: Performer, duty: Duty) {
+  _ = play(copy @circus, circus => circus.set_duty(who, duty))
 }
 
 pub fn perform() -> Show? { play(copy @circus, circus => circus.perform()) }

@@ -205,7 +205,7 @@ test "no control changes a circus until the player has seen it, and then each on
   shown.buy(:clubs)
   if control is :night_off | :skipping | :curtain { shown.set_out() }
   var elsewhere = copy shown
-  if shown.is_winter() { elsewhere.move_act(11, 0) } else { elsewhere.set_resting(:kofi, true) }
+  if shown.is_winter() { elsewhere.move_act(11, 0) } else { elsewhere.set_duty(:kofi, :rest) }
 
   tab = open_game(shown)
   save_unheard(tab, elsewhere)

@@ -20,7 +20,7 @@ var at_curtain_up: Circus? = none
 
 pub var receipt: Receipt? = none
 
-live evening = game.circus.tonight() else game.circus.rehearsal(@stood_down)
+pub live evening = game.circus.tonight() else game.circus.rehearsal(@stood_down)
 
 pub live is_performing = @at_curtain_up == some(game.circus)
 pub live absent = @evening.absent
@@ -39,7 +39,10 @@ pub fn spotlight_on(slot: Slot) { @chosen_slot = slot }
 
 pub fn set_off(who: Performer, is_off: Bool) {
   @chosen_slot = none
-  if not game.is_winter { return game.set_resting(who, is_off) }
+  if not game.is_winter {
+    return game.set_duty(who, if is_off { :rest } else { :full })
+  }
+
   @stood_down.retain(other => other != who)
   if is_off { @stood_down.push(who) }
 }

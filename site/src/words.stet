@@ -42,13 +42,14 @@ pub fn explain(shortage: Shortage) -> Text {
 }
 
 pub table excuse(refusal: Refusal) -> Str {
-  :not_in_winter => "That has to wait for winter quarters."
-  :not_on_tour   => "The circus isn't on tour."
-  :too_dear      => "There isn't enough cash."
-  :no_time       => "There's no time for another lesson this winter."
-  :mastered      => "There's nothing left to teach."
-  :already_have  => "You have that already."
-  :no_apparatus  => "You don't have the apparatus."
-  :no_cast       => "The company couldn't cast it."
-  :unwell        => "They aren't well enough to go on."
+  :not_in_winter   => "That has to wait for winter quarters."
+  :not_on_tour     => "The circus isn't on tour."
+  :too_dear        => "There isn't enough cash."
+  :no_time         => "There's no time for another lesson this winter."
+  :mastered        => "There's nothing left to teach."
+  :already_have    => "You have that already."
+  :no_apparatus    => "You don't have the apparatus."
+  :no_cast         => "The company couldn't cast it."
+  :unwell          => "They aren't well enough to go on."
+  :light_duty_full => "Two at most can be on light duty."
 }

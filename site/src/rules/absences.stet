@@ -1,7 +1,7 @@
-// Who is off tonight, and why.
+// Who is off tonight or on light duty, and what that does for their strain.
 import random
 import ./casting { Strains }
-import ./show { Show }
+import ./show { Evening, Show }
 import ./troupe { Performer }
 
 // Only `rest` is the player's choice.
@@ -16,6 +16,15 @@ pub table Reason | words: Str {
 
 pub data Absence { who: Performer, reason: Reason }
 
+// What the player can ask of somebody who isn't unwell.
+pub type Duty = full | light | rest
+
+pub const most_on_light_duty = 2
+
+pub fn has_room_for(who: Performer, light_duty: [Performer]) -> Bool {
+  light_duty.has(who) or light_duty.size < most_on_light_duty
+}
+
 const rested_strain = 4
 const strain_per_role = 2
 const most_unwell = 2
@@ -23,11 +32,14 @@ const ailments: List<Reason> = [:wrist, :wrist, :ankle, :cold, :back, :goat]
 
 pub const rested: Strains = [rested_strain; 6]
 
-// Every role adds strain, and a night off takes it all away.
-pub fn strains_after(before: Strains, show: Show, absent: [Performer]) -> Strains {
+// Every role adds strain. Light duty halves what there was, and a night off takes it all away.
+pub fn strains_after(evening: Evening, show: Show) -> Strains {
+  spec before = evening.strains
   claim every who: Performer {
-    if absent.has(who) {
+    if evening.absent.has(who) {
       result[Int(who)] == 4
+    } else if evening.light_duty.has(who) {
+      result[Int(who)] == max(before[Int(who)] / 2, 4) + 2 * show.roles_played(who)
     } else {
       result[Int(who)] == min(before[Int(who)] + 2 * show.roles_played(who), 100)
     }
@@ -35,8 +47,10 @@ pub fn strains_after(before: Strains, show: Show, absent: [Performer]) -> Strain
 
   var strains = rested
   for who in Performer.all {
-    if absent.has(who) { continue }
-    strains[Int(who)] = min(before[Int(who)] + strain_per_role * show.roles_played(who), 100)
+    if evening.absent.has(who) { continue }
+    var strain = evening.strains[Int(who)]
+    if evening.light_duty.has(who) { strain = max(strain / 2, rested_strain) }
+    strains[Int(who)] = min(strain + strain_per_role * show.roles_played(who), 100)
   }
 
   strains

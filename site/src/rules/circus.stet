@@ -1,7 +1,7 @@
 // A whole game. Lessons, apparatus and the bill are settled in winter quarters, and then hold for a
 // tour. Amounts are in cents.
 import json { Json }
-import ./absences { Absence, rested, strains_after, unwell }
+import ./absences { Absence, Duty, has_room_for, most_on_light_duty, rested, strains_after, unwell }
 import ./acts { Act, Apparatus, roles_of }
 import ./bill { Bill, Price, Slot, bill_size }
 import ./casting { Strains, best_cast, has_cast }
@@ -22,6 +22,7 @@ pub type Refusal =
   | no_apparatus
   | no_cast
   | unwell
+  | light_duty_full
 
 // A tour as it has been played so far. Its shows are worked out again from this when they're
 // needed.
@@ -30,13 +31,20 @@ pub data Tour { region: Region, troupe: Troupe, bill: Bill, evenings: List<Eveni
 
 pub fn Tour.shows(self) -> List<Show> { @evenings.map(evening => Show(@troupe, @bill, evening)) }
 
-pub data Night { region: Region, town: Town, absent: List<Performer>, show: Show }
+pub data Night {
+  region: Region,
+  town: Town,
+  absent: List<Performer>,
+  light_duty: List<Performer>,
+  show: Show,
+}
 
 fn Tour.nights(self) -> List<Night> {
   List.filled_by(@evenings.size, i => Night {
     region: @region,
     town: towns_of(@region)[i],
     absent: @evenings[i].absent,
+    light_duty: @evenings[i].light_duty,
     show: Show(@troupe, @bill, @evenings[i]),
   })
 }
@@ -51,6 +59,7 @@ pub type Circus {
   pub readonly tours: List<Tour>,
   pub readonly strains: Strains,
   pub readonly absences: List<Absence>,
+  pub readonly light_duty: List<Performer> = [],
   pupils: List<Performer>,  // There's one for each lesson that's been taken this winter.
 }
   // Nothing is on the bill without its apparatus.
@@ -60,6 +69,10 @@ pub type Circus {
   claim if @tours.last() is some(tour) and tour.evenings.size < nights_per_tour {
     tour.bill == @bill and tour.troupe == @troupe
   }
+  // Two at most are on light duty, and nobody who's on it is resting or unwell.
+  claim @light_duty.size <= most_on_light_duty
+  claim @light_duty.size < 2 or @light_duty[0] != @light_duty[1]
+  claim every absence in @absences { not @light_duty.has(absence.who) }
   // A move that's refused changes nothing.
   claim every pub method {
     if fails { identical(self, old self) }
@@ -254,7 +267,14 @@ pub fn Circus.set_price(edit self, price: Price) {
 pub fn Circus.set_out(edit self) {
   claim succeeds == old @is_winter()
   claim if succeeds { @pupils.is_empty() }
-  claim identical(self, Circus { ..old self, tours: @tours, pupils: @pupils, absences: @absences })
+  claim identical(self, Circus {
+    ..old self,
+    tours: @tours,
+    pupils: @pupils,
+    absences: @absences,
+    light_duty: @light_duty,
+  })
+
   claim if succeeds {
     @tours
       == old @tours + [Tour { region: old @region(), troupe: @troupe, bill: @bill, evenings: [] }]
@@ -269,13 +289,17 @@ pub fn Circus.set_out(edit self) {
 }
 
 // Who's off is decided by this morning's luck and by the strains, which were last night's risks.
+// Light duty lasts for one night, so nobody is on it yet.
 spec fn Circus.has_woken_up(self) -> Bool {
   @absences == unwell(@seed, @tours.sum(tour => tour.evenings.size), @strains)
+    and @light_duty.is_empty()
 }
 
 fn Circus.wake_up(edit self) {
-  claim @has_woken_up() and identical(self, Circus { ..old self, absences: @absences })
+  claim @has_woken_up()
+    and identical(self, Circus { ..old self, absences: @absences, light_duty: @light_duty })
 
+  @light_duty = []
   @absences = unwell(@seed, @tours.sum(tour => tour.evenings.size), @strains)
 }
 
@@ -287,32 +311,62 @@ pub fn Circus.absent(self) -> List<Performer> {
   @absences.map(absence => absence.who)
 }
 
-// Gives somebody tonight off, or calls them back. Nobody who's unwell can be called back.
-pub fn Circus.set_resting(edit self, who: Performer, is_resting: Bool) {
+pub fn Circus.is_unwell(self, who: Performer) -> Bool {
+  @absences.any(it => it.who == who and it.reason != :rest)
+}
+
+pub fn Circus.why_not_set_duty(self, who: Performer, duty: Duty) -> Refusal? {
+  if @season() is not :touring(_, _) { return :not_on_tour }
+  if @is_unwell(who) { return :unwell }
+  if duty == :light and not has_room_for(who, @light_duty) { return :light_duty_full }
+  none
+}
+
+// Gives somebody tonight off, or puts them on light or full duty. Each of those ends the others.
+pub fn Circus.set_duty(edit self, who: Performer, duty: Duty) {
   spec is_unwell = any absence in old @absences { absence.who == who and absence.reason != :rest }
-  claim succeeds == (old @season() is :touring(_, _) and not is_unwell)
-  claim if succeeds { @absent().has(who) == is_resting }
-  claim if succeeds and is_resting { @absences.has(Absence { who, reason: :rest }) }
+  spec is_third = duty == :light and old @light_duty.size == 2 and not old @light_duty.has(who)
+  claim succeeds == (old @season() is :touring(_, _) and not is_unwell and not is_third)
+  claim if succeeds {
+    @absent().has(who) == (duty == :rest) and @light_duty.has(who) == (duty == :light)
+  }
+
+  claim if succeeds and duty == :rest { @absences.has(Absence { who, reason: :rest }) }
   claim every other: Absence {
     if other.who != who { @absences.has(other) == old @absences.has(other) }
   }
 
-  claim identical(self, Circus { ..old self, absences: @absences })
+  claim every other: Performer {
+    if other != who { @light_duty.has(other) == old @light_duty.has(other) }
+  }
 
-  if @season() is not :touring(_, _) { fail Refusal.not_on_tour }
-  if @absences.any(it => it.who == who and it.reason != :rest) { fail Refusal.unwell }
+  claim identical(self, Circus { ..old self, absences: @absences, light_duty: @light_duty })
+
+  refuse_if(@why_not_set_duty(who, duty))
   @absences.retain(it => it.who != who)
-  if is_resting { @absences.push(Absence { who, reason: :rest }) }
+  @light_duty.retain(other => other != who)
+  match duty {
+    :full => {}
+    :light => @light_duty.push(who)
+    :rest => @absences.push(Absence { who, reason: :rest })
+  }
 }
 
 // An evening in a town, with the circus's fame and strains as they are now.
-fn Circus.evening_in(self, town: Town, absent: [Performer]) -> Evening {
-  Evening { turnout: town.turnout, taste: @region().taste, fame: @fame, absent, strains: @strains }
+fn Circus.evening_in(self, town: Town, absent: [Performer], light_duty: [Performer]) -> Evening {
+  Evening {
+    turnout: town.turnout,
+    taste: @region().taste,
+    fame: @fame,
+    absent,
+    strains: @strains,
+    light_duty,
+  }
 }
 
-// The coming tour's opening night, as it would be without these people.
-pub fn Circus.rehearsal(self, absent: [Performer]) -> Evening {
-  @evening_in(towns_of(@region())[0], absent)
+// The coming tour's opening night, as it would be with these people off, and those on light duty.
+pub fn Circus.rehearsal(self, absent: [Performer], light_duty: [Performer] = []) -> Evening {
+  @evening_in(towns_of(@region())[0], absent, light_duty)
 }
 
 pub fn Circus.town(self) -> Town? {
@@ -333,9 +387,10 @@ pub fn Circus.tonight(self) -> Evening? {
       and evening.taste == region.taste
       and evening.fame == @fame
       and evening.strains == @strains
+      and evening.light_duty == @light_duty
   }
 
-  @evening_in(try @town(), @absent())
+  @evening_in(try @town(), @absent(), @light_duty)
 }
 
 // Gives tonight's show, banks its takings, and moves on to the next morning.
@@ -362,8 +417,15 @@ pub fn Circus.perform(edit self) -> Show {
   claim if succeeds {
     (old self).town() is some(town)
       and @nights()
-        == old @nights()
-          + [Night { region: old @region(), town, absent: old @absent(), show: result }]
+        == old @nights() + [
+          Night {
+            region: old @region(),
+            town,
+            absent: old @absent(),
+            light_duty: old @light_duty,
+            show: result,
+          },
+        ]
   }
 
   // Nobody goes on during their night off.
@@ -373,20 +435,22 @@ pub fn Circus.perform(edit self) -> Show {
     }
   }
 
-  // Strain builds up from night to night, and neither it nor an ailment lasts through the winter.
+  // Strain builds up from night to night, and nothing of a tour's wear lasts through the winter.
   claim if succeeds and @season() is :touring(_, _) {
-    @strains == strains_after(old @strains, result, old @absent()) and @has_woken_up()
+    (old self).tonight() is some(evening)
+      and @strains == strains_after(evening, result)
+      and @has_woken_up()
   }
 
   claim if succeeds and @season() is not :touring(_, _) {
-    @strains == rested and @absences.is_empty()
+    @strains == rested and @absences.is_empty() and @light_duty.is_empty()
   }
 
   evening = @tonight() else fail Refusal.not_on_tour
   show = Show(@troupe, @bill, evening)
   @cash += show.takings()
   @fame = show.fame_after(@fame)
-  @strains = strains_after(@strains, show, evening.absent)
+  @strains = strains_after(evening, show)
   spec recorded = evening
   @tours[@tours.size - 1].evenings.push(evening)
   proof ledger_gains_the_night(@tours, old @tours, recorded)
@@ -397,6 +461,7 @@ pub fn Circus.perform(edit self) -> Show {
 fn Circus.go_home(edit self) {
   @strains = rested
   @absences = []
+  @light_duty = []
 }
 
 // The last tour has one more evening, and nothing else is different.
@@ -421,6 +486,7 @@ proof fn ledger_gains_the_night(after: [Tour], before: [Tour], evening: Evening)
         region: tour.region,
         town: towns_of(tour.region)[tour.evenings.size],
         absent: evening.absent,
+        light_duty: evening.light_duty,
         show: Show(tour.troupe, tour.bill, evening),
       },
     ]

@@ -53,12 +53,49 @@ test "somebody who's resting can be called back, but not somebody who's unwell" 
   var circus = Circus(1)
   circus.set_out()
   circus.absences = [Absence { who: :bruno, reason: :wrist }]
-  circus.set_resting(:pip, true)
-  circus.set_resting(:pip, true)
+  circus.set_duty(:pip, :rest)
+  circus.set_duty(:pip, :rest)
   expect circus.absent() == [:bruno, :pip]
-  circus.set_resting(:pip, false)
-  expect circus.set_resting(:bruno, false) fails Refusal.unwell
+  circus.set_duty(:pip, :full)
+  expect circus.set_duty(:bruno, :full) fails Refusal.unwell
   expect circus.absent() == [:bruno]
+}
+
+test "two at most are on light duty, and nobody is on it while resting or unwell" {
+  var circus = Circus(1)
+  expect circus.set_duty(:pip, :light) fails Refusal.not_on_tour
+  circus.set_out()
+  circus.absences = [Absence { who: :bruno, reason: :wrist }]
+  expect circus.set_duty(:bruno, :light) fails Refusal.unwell
+  for who in [Performer.mabel, :suki, :suki] { circus.set_duty(who, :light) }
+  circus.set_duty(:pip, :rest)
+  expect circus.set_duty(:pip, :light) fails Refusal.light_duty_full
+  expect circus.absent() == [:bruno, :pip] and circus.light_duty == [:mabel, :suki]
+  circus.set_duty(:suki, :rest)
+  circus.set_duty(:pip, :light)
+  expect circus.absent() == [:bruno, :suki] and circus.light_duty == [:mabel, :pip]
+  circus.set_duty(:mabel, :full)
+  expect circus.absent() == [:bruno, :suki] and circus.light_duty == [:pip]
+}
+
+test "light duty lasts one night, and goes in the ledger" {
+  var circus = Circus(1)
+  circus.set_out()
+  circus.set_duty(:kofi, :light)
+  expect circus.perform().takings() == 344_00
+  expect circus.strains == [6, 14, 16, 12, 6, 10] and circus.light_duty == []
+  expect circus.nights()[0].light_duty == [:kofi]
+}
+
+test "a save isn't read if it has three on light duty, one twice, or one who's also off" {
+  var circus = Circus(1)
+  circus.set_out()
+  circus.set_duty(:bruno, :rest)
+  circus.set_duty(:kofi, :light)
+  text = json.encode(circus)
+  expect json.try_decode<Circus>(text.replace(`["kofi"]`, `["kofi","pip"]`)) is not none
+  edited = each(`["kofi","pip","suki"]`, `["kofi","kofi"]`, `["bruno"]`)
+  expect json.try_decode<Circus>(text.replace(`["kofi"]`, edited)) is none
 }
 
 test "last night's risks decide who wakes up unwell" (seed: u32) {
@@ -68,7 +105,7 @@ test "last night's risks decide who wakes up unwell" (seed: u32) {
   // With their colleagues off, Bruno and Kofi each still have an act to themselves.
   circus.absences = []
   circus.strains = [0, 98, 0, 0, 98, 0]
-  for who in [Performer.mabel, :pip, :odile, :suki] { circus.set_resting(who, true) }
+  for who in [Performer.mabel, :pip, :odile, :suki] { circus.set_duty(who, :rest) }
   _ = circus.perform()
   expect circus.strains == [4, 100, 4, 4, 100, 4]
 
@@ -119,6 +156,7 @@ type Move =
   | move(Slot, Slot)
   | price(Price)
   | rest(Performer)
+  | duty(Performer, Duty)
   | set_out
   | perform
   | finish_tour
@@ -130,7 +168,8 @@ fn make(edit circus: Circus, move: Move) {
     :bill(slot, act) => circus.put_on_bill(slot, act)
     :move(from, to) => circus.move_act(from, to)
     :price(price) => circus.set_price(price)
-    :rest(who) => circus.set_resting(who, true)
+    :rest(who) => circus.set_duty(who, :rest)
+    :duty(who, duty) => circus.set_duty(who, duty)
     :set_out => circus.set_out()
     :perform => _ = circus.perform()
     :finish_tour => while circus.tonight() is not none { _ = circus.perform() }

@@ -20,7 +20,7 @@ fn opening_night(
     circus.put_on_bill(circus.bill.acts.find(dropped) else panic("it's on the first bill"), added)
   }
 
-  evening = Evening { ..circus.rehearsal(off), light_duty }
+  evening = circus.rehearsal(off, light_duty)
   lessons = all_lessons().filter(lesson => lesson.is_known_by(circus.troupe))
   credits = night_credits(lessons, circus.troupe, circus.bill, evening)
   crowd = Show(circus.troupe, circus.bill, evening).crowd

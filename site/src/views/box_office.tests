@@ -103,7 +103,7 @@ test "over two tours, the ledger repeats each night's receipt" {
 fn tour_without_bruno(edit circus: Circus) {
   circus.set_out()
   for _ in 0..6 {
-    if not circus.absent().has(:bruno) { circus.set_resting(:bruno, true) }
+    if not circus.absent().has(:bruno) { circus.set_duty(:bruno, :rest) }
     _ = circus.perform()
   }
 }

@@ -15,7 +15,7 @@ pub view Company() {
 
 view Member(who: Performer) {
   live is_off = stage.absent.has(who)
-  live is_unwell = game.circus.absences.any(it => it.who == who and it.reason != :rest)
+  live is_unwell = game.circus.is_unwell(who)
   live lost = acts_lost_without(who, game.circus.bill, game.circus.troupe, absent: stage.absent)
 
   <li class.off={@is_off}>
@@ -50,7 +50,7 @@ view Member(who: Performer) {
 }
 
 view Risk(who: Performer) {
-  live percent = risk(who, strains_after(game.circus.strains, stage.show, stage.absent))
+  live percent = risk(who, strains_after(stage.evening, stage.show))
 
   <small class="risk" style.--percent="{@percent}%">"{@percent}% risk tomorrow"</small>
 }

@@ -13,7 +13,7 @@ fn before_the_last_night() -> Circus {
     if circus.is_winter() { circus.set_out() }
     if night == 29 { break }
     for who in Performer.all {
-      if not circus.absent().has(who) { circus.set_resting(who, true) }
+      if not circus.absent().has(who) { circus.set_duty(who, :rest) }
     }
 
     _ = circus.perform()

@@ -82,7 +82,7 @@ fn after_restful_tours(tours: Int) -> Circus {
     circus.set_out()
     for night in 0..6 {
       for who in Performer.all[..night + 1] {
-        if not circus.absent().has(who) { circus.set_resting(who, true) }
+        if not circus.absent().has(who) { circus.set_duty(who, :rest) }
       }
 
       _ = circus.perform()

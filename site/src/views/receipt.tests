@@ -103,7 +103,7 @@ test "a full house that sees every act is a sell-out" {
 
   // Everybody rests in Last Inn, so as to be fit for the Capital.
   for who in Performer.all {
-    if not circus.absent().has(who) { circus.set_resting(who, true) }
+    if not circus.absent().has(who) { circus.set_duty(who, :rest) }
   }
 
   _ = circus.perform()
