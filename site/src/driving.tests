@@ -2,6 +2,7 @@
 import json
 import test_tabs { BrowserTab, css, open_blank_tab }
 import ./rules/circus { Circus }
+import ./rules/troupe { Performer }
 
 // Opens the page on a saved game, so that a test knows who will be unwell.
 pub fn open_game(circus: Circus) -> BrowserTab {
@@ -29,6 +30,20 @@ pub fn note(tab: BrowserTab) -> Text { tab.texts(css(".note")).join("") }
 
 pub fn titles(tab: BrowserTab) -> List<Text> { tab.texts(css(".poster .title")) }
 pub fn canceled_titles(tab: BrowserTab) -> List<Text> { tab.texts(css(".poster .canceled .title")) }
+
+pub fn recast_titles(tab: BrowserTab) -> List<Text> {
+  tab.texts(css(".poster li:has(.recast) .title"))
+}
+
+// The acts that the poster shows somebody in.
+pub fn titles_with(tab: BrowserTab, who: Performer) -> List<Text> {
+  tab.texts(css(".poster li:has(.figure.{who.name}) .title"))
+}
+
+// The people whose cards say that they're on light duty.
+pub fn on_light_duty(tab: BrowserTab) -> List<Text> {
+  tab.texts(css(".company li:has(.duty) header b"))
+}
 
 // The price of a ticket, and the refund on it.
 pub fn ticket(tab: BrowserTab) -> List<Text> { tab.texts(css(".poster dd")) }

@@ -156,6 +156,7 @@ type Control =
   | setting_out
   | starting_over
   | night_off
+  | light_duty
   | skipping
   | curtain
 
@@ -190,6 +191,7 @@ fn use_control(tab: BrowserTab, control: Control) {
       tab.click("Start afresh")
     }
     :night_off => tab.click("Night off for Pip")
+    :light_duty => tab.click("Light duty for Pip")
     :skipping => tab.click("Skip to the takings")
     :curtain => {
       tab.click("Raise the curtain")
@@ -203,7 +205,7 @@ test "no control changes a circus until the player has seen it, and then each on
   control = each(Control.all)
   var shown = Circus(1)
   shown.buy(:clubs)
-  if control is :night_off | :skipping | :curtain { shown.set_out() }
+  if control is :night_off | :light_duty | :skipping | :curtain { shown.set_out() }
   var elsewhere = copy shown
   if shown.is_winter() { elsewhere.move_act(11, 0) } else { elsewhere.set_duty(:kofi, :rest) }
 

@@ -1,8 +1,9 @@
 // What's in the ring. On tour that's tonight's show. In winter it's a rehearsal, in which anybody
-// can be stood down to see how the stage manager would cope.
+// can be stood down or put on light duty, to see how the stage manager would cope.
 import ./game
+import ./rules/absences { Duty, has_room_for }
 import ./rules/bill { Slot }
-import ./rules/circus { Circus }
+import ./rules/circus { Circus, Refusal }
 import ./rules/route { Town }
 import ./rules/show { Evening, Show }
 import ./rules/troupe { Performer }
@@ -13,6 +14,7 @@ const time_per_act = 1.6s
 pub data Receipt { town: Town, show: Show, fame_gained: Int, is_last_night: Bool }
 
 var stood_down: List<Performer> = []
+var eased: List<Performer> = []
 var chosen_slot: Slot? = none
 
 // The circus as it was when the curtain went up. The night is only saved when the curtain falls.
@@ -20,35 +22,46 @@ var at_curtain_up: Circus? = none
 
 pub var receipt: Receipt? = none
 
-pub live evening = game.circus.tonight() else game.circus.rehearsal(@stood_down)
+pub live evening = game.circus.tonight() else game.circus.rehearsal(@stood_down, @eased)
 
 pub live is_performing = @at_curtain_up == some(game.circus)
 pub live absent = @evening.absent
+pub live light_duty = @evening.light_duty
 pub live show = Show(game.circus.troupe, game.circus.bill, @evening)
 
-// The same show with nobody off, which tells who is standing in for whom.
-pub live usual_show = Show(game.circus.troupe, game.circus.bill, Evening { ..@evening, absent: [] })
+// The same show with everybody on full duty, which tells who is standing in for whom.
+pub live usual_show =
+  Show(game.circus.troupe, game.circus.bill, Evening { ..@evening, absent: [], light_duty: [] })
 
 pub live canceled = @show.canceled()
 pub live recast = @show.recast(@usual_show)
 
-// The act that's in the ring. Until one is chosen, it's the first that a night off has changed.
+// The act that's in the ring. Until one is chosen, it's the first that differs from the usual show.
 pub live spotlight: Int = @chosen_slot else @show.first_change(@usual_show) else 0
 
 pub fn spotlight_on(slot: Slot) { @chosen_slot = slot }
 
-pub fn set_off(who: Performer, is_off: Bool) {
-  @chosen_slot = none
-  if not game.is_winter {
-    return game.set_duty(who, if is_off { :rest } else { :full })
-  }
+pub fn why_not_set_duty(who: Performer, duty: Duty) -> Refusal? {
+  if not game.is_winter { return game.circus.why_not_set_duty(who, duty) }
+  if duty == :light and not has_room_for(who, @eased) { return :light_duty_full }
+  none
+}
 
+pub fn set_duty(who: Performer, duty: Duty) {
+  @chosen_slot = none
+  if not game.is_winter { return game.set_duty(who, duty) }
   @stood_down.retain(other => other != who)
-  if is_off { @stood_down.push(who) }
+  @eased.retain(other => other != who)
+  match duty {
+    :full => {}
+    :light => @eased.push(who)
+    :rest => @stood_down.push(who)
+  }
 }
 
 pub fn clear() {
   @stood_down = []
+  @eased = []
   @chosen_slot = none
   @at_curtain_up = none
 }

@@ -10,6 +10,7 @@
 
 li {
   --portrait: 2.6rem;
+  position: relative;
   display: flex;
   flex-direction: column;
   gap: 0.2rem;
@@ -23,7 +24,9 @@ li {
 header { display: flex; align-items: center; gap: 0.4rem; line-height: 1.15 }
 b { font-family: var(--font-heading) }
 small { display: block; color: var(--faint); font-size: 0.76rem }
-button { margin-top: auto }
+
+.choice { display: flex; flex-direction: column; gap: 0.15rem }
+.refusal { font-size: 0.7rem; line-height: 1.15; text-align: center }
 
 .cover { color: var(--green); font-weight: 600 }
 .thin { color: var(--red) }
@@ -35,6 +38,20 @@ button { margin-top: auto }
 
 .off { border-style: dashed; background: none }
 .off :global(.portrait) { filter: grayscale(1); opacity: 0.6 }
+.eased { border-color: var(--green) }
+
+/* It sits on the card's edge, so that the buttons don't move when it appears. */
+.duty {
+  position: absolute;
+  inset: -0.45rem 0.4rem auto auto;
+  padding: 0 0.35rem;
+  border-radius: 0.3rem;
+  background: var(--green);
+  color: var(--sheet);
+  font-size: 0.68rem;
+  font-weight: 600;
+  line-height: 1.4;
+}
 
 @media (width < 46rem) {
   .company { grid-template-columns: repeat(3, minmax(0, 1fr)) }

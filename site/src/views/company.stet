@@ -1,11 +1,12 @@
-// The six performers, each with a button that gives them the night off.
+// The six performers, each with buttons for a night off and for light duty.
 import ../art/figure { Portrait }
 import ../game
-import ../rules/absences { risk, strains_after }
+import ../rules/absences { Duty, risk, strains_after }
 import ../rules/cover { acts_lost_without }
 import ../rules/route { nights_per_tour }
 import ../rules/troupe { Performer }
 import ../stage
+import ../words { excuse }
 
 pub view Company() {
   <ul class="company" aria-label="The company">
@@ -15,10 +16,11 @@ pub view Company() {
 
 view Member(who: Performer) {
   live is_off = stage.absent.has(who)
+  live is_light = stage.light_duty.has(who)
   live is_unwell = game.circus.is_unwell(who)
   live lost = acts_lost_without(who, game.circus.bill, game.circus.troupe, absent: stage.absent)
 
-  <li class.off={@is_off}>
+  <li class.off={@is_off} class.eased={@is_light}>
     <header>
       <Portrait who={who}/>
       <div>
@@ -34,19 +36,44 @@ view Member(who: Performer) {
         </small>
       </div>
     </header>
+    if @is_light { <small class="duty">"On light duty"</small> }
     <small class="cover" class.thin={@lost > 0}>
       if @lost == 0 { "Fully covered" } else { "Vital to {@lost.with_noun("act", "acts")}" }
     </small>
     if game.season is :touring(_, night) and night < nights_per_tour - 1 { <Risk who={who}/> }
+    <Choice
+      who={who}
+      duty={if @is_off { :full } else { :rest }}
+      label={if @is_off { "Call back" } else { "Night off" }}
+      aria-label={if @is_off { "Call back {who.label}" } else { "Night off for {who.label}" }}
+    />
+    <Choice
+      who={who}
+      duty={if @is_light { :full } else { :light }}
+      label={if @is_light { "Full duty" } else { "Light duty" }}
+      aria-label="{if @is_light { "Full" } else { "Light" }} duty for {who.label}"
+    />
+  </li>
+}
+
+view Choice(who: Performer, duty: Duty, label: Str, ...button) {
+  live id: HtmlName = "about-{who.name}-{duty.name}"
+  live refusal = stage.why_not_set_duty(who, duty)
+
+  <div class="choice">
     <button
       class="small"
-      disabled={@is_unwell or stage.is_performing}
-      aria-label={if @is_off { "Call back {who.label}" } else { "Night off for {who.label}" }}
-      on.click={stage.set_off(who, not @is_off)}
+      disabled={@refusal is not none or stage.is_performing}
+      aria-describedby={@id}
+      on.click={stage.set_duty(who, duty)}
+      ...
     >
-      if @is_off { "Call back" } else { "Night off" }
+      {label}
     </button>
-  </li>
+    if @refusal is some(:light_duty_full) {
+      <small id={@id} class="refusal">{excuse(:light_duty_full)}</small>
+    }
+  </div>
 }
 
 view Risk(who: Performer) {

@@ -5,18 +5,31 @@ import ../rules/troupe { Performer }
 import ../stage
 import ../words { listed, names }
 
-live note = if not stage.absent.is_empty() {
-  "{@who_is_off} {outcome(stage.recast, stage.canceled)}"
+live note = if not @news.is_empty() {
+  "{@news.join(" ")} {outcome(stage.recast, stage.canceled)}"
 } else if game.is_winter {
   @worry
 } else {
   "Everybody is fit, and all twelve acts go on."
 }
 
+live news = {
+  var sentences = List<Text>()
+  if not stage.absent.is_empty() { sentences.push(@who_is_off) }
+  if not stage.light_duty.is_empty() { sentences.push(@who_is_on_light_duty) }
+  sentences
+}
+
 live who_is_off = if game.is_winter {
   "Suppose we had to do without {names(stage.absent)}."
 } else {
   "{listed(game.circus.absences.map(it => "{it.who.label} {it.reason.words}"))}."
+}
+
+live who_is_on_light_duty = if game.is_winter {
+  "Suppose {names(stage.light_duty)} were on light duty."
+} else {
+  "{names(stage.light_duty)} {if stage.light_duty.size == 1 { "is" } else { "are" }} on light duty."
 }
 
 live worry = {
