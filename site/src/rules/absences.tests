@@ -63,3 +63,26 @@ test "a risk is what all 64 ways that the morning could go add up to" (
 }
 
 expect risk(:pip, [100; 6]) == 33 and risk(:pip, [0, 0, 100, 0, 100, 0]) == 100
+
+test "the chances of the 22 sets make a certainty, and add up to each one's risk" (
+  strains: Strains,
+) {
+  sets = unwell_sets()
+  expect sets.size == 22 and sets.sum(people => chance_of(people, strains)) == certainty
+  for who in Performer.all {
+    chance = sets.filter(people => people.has(who)).sum(people => chance_of(people, strains))
+    expect (chance * 100 - risk(who, strains) * certainty).abs() <= certainty / 2
+  }
+}
+
+test "each set wakes up unwell as often as its chance says" {
+  // Chance moves a count of this many mornings by 70 or less, two times in three.
+  strains: Strains = each([4, 50, 4, 52, 52, 48], [12, 30, 100, 0, 70, 18])
+  mornings = List.filled_by(20_000, night => unwell(7, night, strains).map(it => it.who))
+  for people in unwell_sets() {
+    count = mornings.count(it => it.size == people.size and it.all(who => people.has(who)))
+    expect (count - chance_of(people, strains) * 20_000 / certainty).abs() < 180
+  }
+}
+
+expect chance_of([], [0; 6]) == certainty and chance_of([:pip, :suki], [100; 6]) == certainty / 15
