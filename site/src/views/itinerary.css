@@ -44,6 +44,9 @@ small { align-self: start; color: var(--faint); font-size: 0.68rem }
 @media (width < 36rem) {
   .itinerary { grid-template-columns: minmax(0, 1fr) }
   .buttons button { flex: 1 }
-  li { font-size: 0.64rem }
+
+  /* A long name takes the room that a short one leaves. */
+  ol { grid-template-columns: repeat(6, auto) }
+  li { padding-inline: 0.15rem; font-size: 0.64rem }
   small { font-size: 0.6rem }
 }
