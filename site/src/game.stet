@@ -6,6 +6,7 @@ import ./rules/absences { Duty }
 import ./rules/acts { Act, Apparatus }
 import ./rules/bill { Price, Slot }
 import ./rules/circus { Circus, Refusal }
+import ./rules/outlook { outlook_for }
 import ./rules/show { Show }
 import ./rules/troupe { Performer, Skill }
 import ./words { excuse }
@@ -23,6 +24,7 @@ pub live is_winter = @circus.is_winter()
 pub live is_save_unreadable = @store.is_unreadable
 pub live can_undo = @history.can_undo()
 pub live nights = @circus.nights()
+pub live outlook = outlook_for(@circus)
 pub live takings = @nights.sum(night => night.show.takings())
 
 fn new_seed() -> u32 { u32(Random.below(1 << 32)) }

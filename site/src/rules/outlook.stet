@@ -16,7 +16,7 @@ pub data Offer { who: Performer, duty: Duty, change: Figures }
 pub data Outlook { figures: Figures, offers: List<Offer> }
 
 // Returns none unless the circus is on tour.
-pub fn outlook(circus: Circus) -> Outlook? {
+pub fn outlook_for(circus: Circus) -> Outlook? {
   mornings = mornings_for(circus.troupe, circus.bill, circus.region().taste)
   now = try figures(circus, mornings)
   var offers = List<Offer>()

@@ -1,6 +1,6 @@
 import ./good_game
 
-fn shown(circus: Circus) -> Outlook { outlook(circus) else panic("it's on tour") }
+fn shown(circus: Circus) -> Outlook { outlook_for(circus) else panic("it's on tour") }
 
 fn cents_and_dollars(tonight: Int, tomorrow: Int) -> Figures {
   Figures { tonight, tomorrow: tomorrow * 100 }
@@ -39,7 +39,7 @@ test "an understudy makes light duty pay" {
 }
 
 test "there are no figures in winter or at the end, and none for tomorrow on a last night" {
-  expect outlook(Circus(1)) is none and outlook(good_game.after_nights(30)) is none
+  expect outlook_for(Circus(1)) is none and outlook_for(good_game.after_nights(30)) is none
   found = shown(good_game.after_nights(each(5, 29)))
   expect found.figures.tomorrow is none and found.change_for(:kofi, :light) is not none
   expect found.offers.all(offer => offer.change.tomorrow is none)

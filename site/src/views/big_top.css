@@ -2,6 +2,12 @@
   display: grid;
   grid-template: "ring poster" 1fr "company poster" auto / minmax(0, 1fr) 24rem;
   gap: 0.75rem 1.25rem;
+  --around-tent: 30rem;
+}
+
+.on-tour {
+  grid-template: "ring poster" 1fr "company poster" auto "company figures" auto / minmax(0, 1fr) 24rem;
+  --around-tent: 35rem;
 }
 
 .ring {
@@ -17,7 +23,7 @@
 }
 
 /* On a short screen the tent is drawn smaller, and its canvas and stands run on at the sides. */
-.ring :global(.tent) { flex: 1 0 auto; width: 100%; height: clamp(15rem, 100dvh - 29.5rem, 28rem) }
+.ring :global(.tent) { flex: 1 0 auto; width: 100%; height: clamp(15rem, 100dvh - var(--around-tent), 28rem) }
 
 .act { animation: enter 0.3s }
 @keyframes enter { from { opacity: 0 } }
@@ -43,6 +49,7 @@ small { display: block; color: #c9c0dd; font-size: 0.72rem }
 
 @media (width < 62rem) {
   .big-top { grid-template: "ring" "company" "poster" / minmax(0, 1fr) }
+  .on-tour { grid-template: "ring" "figures" "company" "poster" / minmax(0, 1fr) }
   .ring :global(.tent) { height: auto; max-height: 24rem }
   figcaption { flex-wrap: wrap; align-content: start; min-height: 5.5rem }
   h2 { width: 100%; padding-block: 0.2rem }

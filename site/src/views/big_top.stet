@@ -1,4 +1,4 @@
-// The main screen: the ring, the company and the running order.
+// The main screen: the ring, the figures, the company and the running order.
 import ../art/figure { Portrait }
 import ../art/scene { Apology, Scene }
 import ../art/tent { Tent }
@@ -10,6 +10,7 @@ import ../rules/troupe { Performer }
 import ../stage
 import ../words { explain, money, names, requirement }
 import ./company { Company }
+import ./figures { Takings }
 import ./managers_note { ManagersNote }
 import ./poster { Poster }
 
@@ -17,7 +18,7 @@ pub view BigTop() {
   live turn = stage.show.turns[stage.spotlight]
   live crowd = if stage.is_performing { stage.show.crowd } else { 0 }
 
-  <div class="big-top">
+  <div class="big-top" class.on-tour={not game.is_winter}>
     <figure class="ring" id="ring">
       <ManagersNote/>
       if @turn.cast is some(cast) {
@@ -29,6 +30,7 @@ pub view BigTop() {
       }
       <Caption turn={@turn} usual={stage.usual_show.turns[stage.spotlight].cast else []}/>
     </figure>
+    if game.outlook is some(outlook) { <Takings figures={outlook.figures}/> }
     <Company/>
     <Poster/>
   </div>

@@ -26,6 +26,10 @@ b { font-family: var(--font-heading) }
 small { display: block; color: var(--faint); font-size: 0.76rem }
 
 .choice { display: flex; flex-direction: column; gap: 0.15rem }
+button { flex: 1; flex-direction: column; gap: 0; padding: 0.2rem; line-height: 1.2; white-space: normal }
+
+/* There's room for the figures even while a button has none, so that the others stay put. */
+.on-tour { min-height: 3.5rem }
 .refusal { font-size: 0.7rem; line-height: 1.15; text-align: center }
 
 .cover { color: var(--green); font-weight: 600 }
@@ -53,8 +57,12 @@ small { display: block; color: var(--faint); font-size: 0.76rem }
   line-height: 1.4;
 }
 
-@media (width < 46rem) {
+/* Six cards don't fit across a tablet, or beside the poster in a narrow window. */
+@media (width < 50rem), (62rem <= width < 75rem) {
   .company { grid-template-columns: repeat(3, minmax(0, 1fr)) }
   li { --portrait: 2.2rem }
-  .risk { font-size: 0.66rem }
+}
+
+@media (width < 28rem) {
+  .company { grid-template-columns: repeat(2, minmax(0, 1fr)) }
 }

@@ -7,6 +7,7 @@ import ../rules/route { nights_per_tour }
 import ../rules/troupe { Performer }
 import ../stage
 import ../words { excuse }
+import ./figures { Change }
 
 pub view Company() {
   <ul class="company" aria-label="The company">
@@ -59,16 +60,20 @@ view Member(who: Performer) {
 view Choice(who: Performer, duty: Duty, label: Str, ...button) {
   live id: HtmlName = "about-{who.name}-{duty.name}"
   live refusal = stage.why_not_set_duty(who, duty)
+  live can_press = @refusal is none and not stage.is_performing
 
-  <div class="choice">
+  <div class="choice" class.on-tour={not game.is_winter}>
     <button
       class="small"
-      disabled={@refusal is not none or stage.is_performing}
+      disabled={not @can_press}
       aria-describedby={@id}
       on.click={stage.set_duty(who, duty)}
       ...
     >
       {label}
+      if @can_press and game.outlook?.change_for(who, duty) is some(change) {
+        <Change change={change} id={@id}/>
+      }
     </button>
     if @refusal is some(:light_duty_full) {
       <small id={@id} class="refusal">{excuse(:light_duty_full)}</small>

@@ -49,3 +49,10 @@ button[aria-current="true"] { background: #fbe3a4 }
 dl { display: block; margin: 0; padding: 0.4rem 0.4rem 0; border-top: 2px solid var(--red); font-size: 0.9rem }
 dl div { display: flex; justify-content: space-between }
 dt, dd { margin: 0; color: inherit; font: inherit; font-variant-numeric: tabular-nums }
+
+/* A phone has no room for a long title, a stamp and a large cast on one line. */
+@media (width < 28rem) {
+  button:has(.recast) { display: grid; grid-template-columns: auto 1fr auto auto; gap: 0.1rem 0.45rem; padding-block: 0.2rem }
+  .number, .cast, .share { grid-row: 1 / 3 }
+  .recast { grid-area: 2 / 2; justify-self: start; line-height: 1.2 }
+}
