@@ -32,7 +32,7 @@ test "the totals, the chart, the training and the ledger agree with the night's 
   // 86 people pay $4, and get 28 cents back for the pies.
   expect tab.texts(css(".totals dd")) == ["$344.00", "$24.08", "$319.92"]
   expect tab.texts(css(".ledger tbody td"))
-    == ["1", "Little Wading", "Bruno", "Custard Pies", "86", "$4.00", "$24.08", "$319.92"]
+    == ["1", "Little Wading", "Bruno", "", "Custard Pies", "86", "$4.00", "$24.08", "$319.92"]
   expect training_rows(tab) == [
     "Mabel, 1st star in strength|$150|$6.93|$121.26|3|−$21.81|Not paid off",
     "Pip, 1st star in aerial|$150|$0.00|$0.00|0|−$150.00|Not paid off",
@@ -94,7 +94,7 @@ test "over two tours, the ledger repeats each night's receipt" {
   }
 
   tab.click("Box office")
-  rows = tab.texts(css(".ledger tbody td")).chunks(8).map(row => (row[1], row[7]))
+  rows = tab.texts(css(".ledger tbody td")).chunks(9).map(row => (row[1], row[8]))
   expect rows.map(row => row.1) == receipts
   expect rows[..3].map(row => row.0) == ["Kipper Bay", "Fenchester", "Nether Mud"]
   expect tab.attribute(css(".night.tour-2"), "transform") == some("translate(298 150)")

@@ -9,6 +9,7 @@ data Row {
   number: Int,
   town: Text,
   off: Text,
+  light_duty: Text,
   canceled: Text,
   tickets: Int,
   price: Int,
@@ -22,9 +23,10 @@ pub view Ledger() {
   live rows = List.filled_by(game.nights.size, i => row_for(i + 1, game.nights[i]))
   live columns = [
     data_table.column("number", "Night", width: 80),
-    data_table.column("town", "Town", width: 170),
-    data_table.column("off", "Off", width: 170, cell_class: "wrap"),
-    data_table.column("canceled", "Canceled", width: 370, cell_class: "wrap"),
+    data_table.column("town", "Town", width: 160),
+    data_table.column("off", "Off", width: 160, cell_class: "wrap"),
+    data_table.column("light_duty", "Light duty", width: 140, cell_class: "wrap"),
+    data_table.column("canceled", "Canceled", width: 250, cell_class: "wrap"),
     data_table.column("tickets", "Tickets", width: 90),
     data_table.column("price", "Price", width: 90),
     data_table.column("refunds", "Refunds", width: 115),
@@ -63,6 +65,7 @@ fn row_for(number: Int, night: Night) -> Row {
     number,
     town: night.town.name,
     off: names(night.absent),
+    light_duty: names(night.light_duty),
     canceled: listed(
       show.turns.filter(turn => turn.is_canceled()).map(turn => Text(turn.act.title))
     ),

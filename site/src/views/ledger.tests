@@ -48,13 +48,13 @@ test "an old save opens where it was left, with its ledger" with test_tabs {
   expect note(tab).starts_with("Suki has a streaming cold.")
 
   tab.click("Box office")
-  rows = tab.texts(css(".ledger tbody td")).chunks(8).map(row => row.join("|"))
+  rows = tab.texts(css(".ledger tbody td")).chunks(9).map(row => row.join("|"))
   expect rows.size == 26
   expect rows[..4] == [
-    "26|Milestone|||149|$15.70|$0.00|$2,339.30",
-    "25|Tollgate|||283|$15.70|$0.00|$4,443.10",
-    "24|Grand Spa|Odile|Crossing the Sky, The Floating Sleeper and The Ring of Steel|365|$16.00|$3,985.80|$1,854.20",
-    "23|Mist|Mabel and Pip|Crossing the Sky, Club Passing, Human Pyramid and The Ring of Steel|98|$16.00|$1,129.94|$438.06",
+    "26|Milestone||||149|$15.70|$0.00|$2,339.30",
+    "25|Tollgate||||283|$15.70|$0.00|$4,443.10",
+    "24|Grand Spa|Odile||Crossing the Sky, The Floating Sleeper and The Ring of Steel|365|$16.00|$3,985.80|$1,854.20",
+    "23|Mist|Mabel and Pip||Crossing the Sky, Club Passing, Human Pyramid and The Ring of Steel|98|$16.00|$1,129.94|$438.06",
   ]
 
   // The tours sold 660 tickets at $5, 746 at $8, 972 at $11, 1,199 at $16 and 432 at $15.70.
@@ -73,6 +73,22 @@ test "an old save opens where it was left, with its ledger" with test_tabs {
       expect tab.count(css(".earned.tour-{i + 1}[data-tip='Tour {i + 1}: {money(earned)}']")) >= 1
     }
   }
+}
+
+test "the ledger says who was on light duty, and has room for that on a laptop" with test_tabs {
+  tab = open_game(Circus(1))
+  driving.set_out(tab)
+  (eased, row) = each(
+    ([Performer.kofi][..], "1|Little Wading||Kofi||86|$4.00|$0.00|$344.00"),
+    ([Performer.mabel, :suki][..], "1|Little Wading||Mabel and Suki||88|$4.00|$0.00|$352.00"),
+  )
+  for who in eased { tab.click("Light duty for {who.label}") }
+  tab.click("Skip to the takings")
+  tab.press("escape")
+  tab.click("Box office")
+  tab.resize(1280, 800)
+  expect tab.texts(css(".ledger tbody td")).join("|") == row
+  expect not tab.overflows_horizontally(css(".ledger, .ledger td"))
 }
 
 // The game after some tours, in each of which one more person was off every night.
