@@ -72,6 +72,7 @@ pub type Circus {
   // Two at most are on light duty, and nobody who's on it is resting or unwell.
   claim @light_duty.size <= most_on_light_duty
   claim @light_duty.size < 2 or @light_duty[0] != @light_duty[1]
+  // allow(slow-guard): the list that's searched has two people at most.
   claim every absence in @absences { not @light_duty.has(absence.who) }
   // A move that's refused changes nothing.
   claim every pub method {

@@ -1,5 +1,7 @@
-// A row for each night that has been played.
+// A row for each night that has been played. On a phone a row is folded to its town and takings,
+// and a tap unfolds the rest.
 import fields
+import icons { Icon }
 import extra/data_table
 import ../game
 import ../rules/circus { Night }
@@ -20,17 +22,19 @@ data Row {
 pub Row is fields.Fields
 
 pub view Ledger() {
+  var unfolded = Set<Int>()
+
   live rows = List.filled_by(game.nights.size, i => row_for(i + 1, game.nights[i]))
   live columns = [
     data_table.column("number", "Night", width: 80),
-    data_table.column("town", "Town", width: 160),
-    data_table.column("off", "Off", width: 160, cell_class: "wrap"),
-    data_table.column("light_duty", "Light duty", width: 140, cell_class: "wrap"),
-    data_table.column("canceled", "Canceled", width: 250, cell_class: "wrap"),
-    data_table.column("tickets", "Tickets", width: 90),
-    data_table.column("price", "Price", width: 90),
-    data_table.column("refunds", "Refunds", width: 115),
-    data_table.column("takings", "Takings", width: 115),
+    data_table.column("town", "Town", width: 160, cell_class: "wide-only"),
+    data_table.column("off", "Off", width: 160, cell_class: "wrap detail"),
+    data_table.column("light_duty", "Light duty", width: 140, cell_class: "wrap detail"),
+    data_table.column("canceled", "Canceled", width: 250, cell_class: "wrap detail"),
+    data_table.column("tickets", "Tickets", width: 90, cell_class: "detail"),
+    data_table.column("price", "Price", width: 90, cell_class: "detail"),
+    data_table.column("refunds", "Refunds", width: 115, cell_class: "detail"),
+    data_table.column("takings", "Takings", width: 115, cell_class: "card-top"),
   ]
   live table = data_table.table(
     @rows,
@@ -40,16 +44,24 @@ pub view Ledger() {
     is_paged: false,
   )
 
+  fn toggle(number: Int) {
+    if @unfolded.has(number) { @unfolded.swap_remove(number) } else { @unfolded.add(number) }
+  }
+
   <data_table.Table
     table={@table}
     label="Ledger"
     class="ledger"
     empty="No night has been played yet."
-    cards={false}
     style.max-height="26rem"
   >
     view cell(row, field) {
       match field {
+        "number" => <Heading
+          row={row}
+          is_unfolded={@unfolded.has(row.number)}
+          on.toggle={toggle(row.number)}
+        />
         "price" => "{money(row.price)}"
         "refunds" => "{money(row.refunds)}"
         "takings" => "{money(row.takings)}"
@@ -57,6 +69,14 @@ pub view Ledger() {
       }
     }
   </data_table.Table>
+}
+
+view Heading(row: Row, is_unfolded: Bool, on.toggle) {
+  <span class="whole-row">{row.number}</span>
+  <button class="folding plain" aria-expanded={is_unfolded} on.click={on.toggle()}>
+    <Icon name={if is_unfolded { icons.chevron_down } else { icons.chevron_right }}/>
+    "{row.number}. {row.town}"
+  </button>
 }
 
 fn row_for(number: Int, night: Night) -> Row {

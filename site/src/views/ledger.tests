@@ -125,3 +125,47 @@ test "nothing is cut off in the box office's tables, on any tour or screen" with
     expect tab.count(css(".ledger tbody tr")) >= 6 and not tab.overflows_horizontally(css("td"))
   }
 }
+
+test "on a phone, each night's town and takings are in sight, and a tap unfolds the rest"
+    with test_tabs {
+  set_time_limit(120s)
+  circus = good_game.after_nights(30)
+  tab = open_game(circus)
+  tab.resize(each(320, 360, 768), 740)
+  tab.click("Box office")
+  cells = css(".ledger tbody td")
+  nights = circus.nights()
+  rows = List.filled_by(30, i => "{i + 1}. {nights[i].town.name}|{money(nights[i].show.takings())}")
+  expect tab.texts(cells).join("|") == rows.reversed().join("|")
+  expect not tab.overflows_horizontally(css(".ledger, .ledger td"))
+  tab.click("27. Kingsmarket")
+  expect tab.texts(cells)[6..15].join("|")
+    == "27. Kingsmarket|Suki|Human Cannonball and The Catapult|417|$15.70|$1,472.01|$5,074.89|26. Milestone|$2,339.30"
+  tab.click("27. Kingsmarket")
+  expect tab.texts(cells).size == 60
+}
+
+test "on a phone, an unfolded night has room for all who were off or on light duty" with test_tabs {
+  var circus = after_restful_tours(1)
+  circus.set_out()
+  circus.set_duty(:kofi, :light)
+  _ = circus.perform()
+  tab = open_game(circus)
+  tab.resize(360, 740)
+  tab.click("Box office")
+  tab.click("6. Fenchester")
+  tab.click("7. Kipper Bay")
+  expect tab.is_visible(css(".ledger td", text: "Kofi"))
+    and tab.is_visible(css(".ledger td", showing: "Odile"))
+  expect not tab.overflows_horizontally(css(".ledger, .ledger td"))
+}
+
+test "where the ledger scrolls sideways, the takings stay in sight" with test_tabs {
+  tab = open_game(good_game.after_nights(1))
+  tab.resize(each(769, 932), 400)
+  tab.click("Box office")
+  (window, cell) =
+    (tab.bounding_box(css(".ledger")), tab.bounding_box(css(".ledger td", text: "$356.70")))
+  expect tab.overflows_horizontally(css(".ledger")) and tab.texts(css(".ledger tbody td")).size == 9
+  expect cell.x + cell.width <= window.x + window.width
+}
