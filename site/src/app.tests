@@ -93,6 +93,14 @@ test "the first screen gives a goal, and says where the bill is thinnest" {
   expect note(tab).starts_with("If Bruno needs a night off, we lose 4 acts.")
 }
 
+test "the help explains light duty, and how to choose by the figures" {
+  tab = open_tab("/")
+  tab.click("How to play")
+  expect tab.has_text(css(".help"), "Light duty is gentler, and cancels nothing. Two at most")
+  expect tab.has_text(css(".help"), "Weigh the figures.")
+    and not tab.has_text(css(".help"), "small towns")
+}
+
 test "no tooltip is only for people with a mouse" {
   // A disabled button's tip and a night's only repeat what's written elsewhere on their screens.
   excused = "button, .night, [tabindex='0'], [data-tip][tabindex='0'] *"

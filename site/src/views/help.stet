@@ -19,7 +19,7 @@ pub view Help(on.close) {
         " Each act is advertised as a share of the ticket."
       </li>
       <li>
-        <b>"Rehearse"</b> " in the big top. Give anybody the night off, and see what would happen."
+        <b>"Rehearse"</b> " in the big top. Give anybody the night off or light duty, and see what would happen."
       </li>
     </ul>
     <h3>"On tour"</h3>
@@ -31,7 +31,15 @@ pub view Help(on.close) {
         "An act is canceled only if there's no way to cast it, and then everybody gets its share back."
       </li>
       <li>
-        "Every role raises a performer's risk of waking up unwell, though no more than two ever do at once. A night off resets it, so rest your stars in the small towns."
+        "Every role raises a performer's risk of waking up unwell, though no more than two ever do at once. A night off resets it."
+      </li>
+      <li>
+        <b>"Light duty"</b>
+        " is gentler, and cancels nothing. Two at most can be on it, for one night, and each act uses as few of them as it can. Their strain, which is behind that risk, is halved before tonight's roles add to it."
+      </li>
+      <li>
+        <b>"Weigh the figures."</b>
+        " The big top shows tonight's takings, and tomorrow's as an average over who might wake up unwell. Each button says how it would change them. Look for one that adds more tomorrow than it costs tonight, and remember that a rest helps on later nights too."
       </li>
       <li>
         "Every 30 tickets earn a point of fame, and every canceled act loses one. Each point adds 1% to the turnout, up to 100."
@@ -44,7 +52,7 @@ pub view Help(on.close) {
       </li>
       <li>
         <b>"Refunds saved"</b>
-        " are for the acts that the first day's troupe couldn't have cast. The bought stars that the cast needed split them by their fees, so an understudy who didn't go on gets nothing."
+        " are for the acts that the first day's troupe couldn't have cast. The bought stars that the cast needed split them by their fees, so an understudy who didn't go on gets nothing. That troupe has to do without anybody on light duty who sat the act out, so letting a colleague sit out counts too."
       </li>
       <li>
         <b>"Bigger crowds"</b>
