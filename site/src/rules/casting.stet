@@ -153,3 +153,32 @@ pub proof fn stars_add_power(cast: [Performer], roles: [Role], troupe: Troupe, b
 
   claim star_power(cast, roles, better) >= star_power(cast, roles, troupe)
 }
+
+// A cast has no more people on light duty than one that has all of its own.
+pub proof fn fewer_on_light_duty(cast: [Performer], other: [Performer], light_duty: [Performer]) {
+  require every later in 0..cast.size {
+    every earlier in 0..later { cast[earlier] != cast[later] }
+  }
+
+  require every who in cast { not light_duty.has(who) or other.has(who) }
+  claim light_count(cast, light_duty) <= light_count(other, light_duty)
+
+  // Both are counted a performer at a time.
+  light_count_by_performer(cast, light_duty)
+  light_count_by_performer(other, light_duty)
+  prove every who: Performer { cast.count_of(who) <= 1 }
+  prove every who: Performer {
+    times_on_light_duty(who, cast, light_duty) <= times_on_light_duty(who, other, light_duty)
+  }
+}
+
+spec fn times_on_light_duty(who: Performer, cast: [Performer], light_duty: [Performer]) -> Int {
+  if light_duty.has(who) { cast.count_of(who) } else { 0 }
+}
+
+proof fn light_count_by_performer(cast: [Performer], light_duty: [Performer]) {
+  claim light_count(cast, light_duty)
+    == Performer.all.sum(who => times_on_light_duty(who, cast, light_duty))
+
+  if cast.size > 0 { light_count_by_performer(cast[..cast.size - 1], light_duty) }
+}

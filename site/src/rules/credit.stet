@@ -104,7 +104,7 @@ fn act_gains(troupe: Troupe, bill: Bill, evening: Evening) -> List<ActGain> {
     slot => given.turns[slot].star_power(troupe) - without.turns[slot].star_power(untrained),
   )
 
-  proof more_stars_draw_more(untrained, troupe, bill, evening)
+  proof more_stars_draw_more(without, given, untrained, troupe, bill, evening)
 
   // Apart from the acts that were saved, the gain is what the extra people paid for the others.
   drawn =

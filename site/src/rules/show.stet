@@ -2,7 +2,8 @@
 import ./acts { Act, roles_of }
 import ./bill { Bill, Price, bill_size }
 import ./casting {
-  Role, Strains, best_cast, has_cast, is_cast, light_count, star_power, stars_add_power,
+  Role, Strains, best_cast, fewer_on_light_duty, has_cast, is_cast, light_count, star_power,
+  stars_add_power,
 }
 import ./route { Turnout }
 import ./troupe { Performer, Skill, Troupe }
@@ -94,6 +95,8 @@ pub fn Show.new(troupe: Troupe, bill: Bill, evening: Evening) -> Show {
       == best_cast(roles_of(turn.act), troupe, evening.absent, evening.strains, evening.light_duty)
   }
 
+  claim every turn in result.turns { turn.has_best_cast(troupe, evening) }
+
   // The troupe only changes the crowd through its star power.
   claim result.worth
     == poster_appeal(bill, evening.taste) + result.turns.sum(turn => turn.star_power(troupe))
@@ -119,6 +122,10 @@ pub fn Show.restaged(self, troupe: Troupe, bill: Bill, evening: Evening) -> Show
       and result.turns[slot].cast == evening.sparing(turn).cast_for(turn.act, troupe)
   }
 
+  claim every slot, turn in @turns {
+    result.turns[slot].has_best_cast(troupe, evening.sparing(turn))
+  }
+
   claim result.worth
     == poster_appeal(bill, evening.taste) + result.turns.sum(turn => turn.star_power(troupe))
   claim result.crowd == crowd_for(bill.price, result.worth, evening.turnout, evening.fame)
@@ -133,6 +140,8 @@ fn show_of(take turns: List<Turn>, troupe: Troupe, bill: Bill, evening: Evening)
   proved require every turn in turns {
     if turn.cast is some(cast) { cast.size == roles_of(turn.act).size }
   }
+
+  claim never panics
 
   stars = turns.sum(turn => turn.star_power(troupe))
   prove 0 <= stars <= bill_size * 100
@@ -319,15 +328,25 @@ proof fn refunds_follow_the_acts(before: Show, after: Show) {
   claim after.refund_each() <= before.refund_each()
 }
 
-// A show that's restaged with fewer stars never has more star power in an act, or a bigger crowd,
-// and only star power makes a difference to the crowd.
-pub proof fn more_stars_draw_more(troupe: Troupe, better: Troupe, bill: Bill, evening: Evening) {
+// A show that's restaged with fewer stars has no act that the real one canceled, no act with more
+// star power, and no bigger a crowd. Only star power makes a difference to the crowd.
+pub proof fn more_stars_draw_more(
+  before: Show,
+  after: Show,
+  troupe: Troupe,
+  better: Troupe,
+  bill: Bill,
+  evening: Evening,
+) {
   require every who: Performer {
     every skill: Skill { better.level(who, skill) >= troupe.level(who, skill) }
   }
 
-  spec after = Show(better, bill, evening)
-  spec before = after.restaged(troupe, bill, evening)
+  require after == Show(better, bill, evening) and before == after.restaged(troupe, bill, evening)
+  claim every slot in 0..bill_size {
+    if after.turns[slot].cast is none { before.turns[slot].cast is none }
+  }
+
   claim every slot in 0..bill_size {
     after.turns[slot].star_power(better) >= before.turns[slot].star_power(troupe)
   }
@@ -339,11 +358,20 @@ pub proof fn more_stars_draw_more(troupe: Troupe, better: Troupe, bill: Bill, ev
 
   prove every slot in 0..bill_size {
     after.turns[slot].star_power(better) >= before.turns[slot].star_power(troupe)
+      and (after.turns[slot].cast is not none or before.turns[slot].cast is none)
   } by {
     best_cast_is_no_weaker(before.turns[slot], after.turns[slot], troupe, better, evening)
   }
 
   prove after.worth >= before.worth
+
+  if every slot in 0..bill_size {
+    after.turns[slot].star_power(better) == before.turns[slot].star_power(troupe)
+  } {
+    prove after.turns.sum(turn => turn.star_power(better))
+      == before.turns.sum(turn => turn.star_power(troupe))
+  }
+
   worth_draws_crowds(bill.price, before.worth, after.worth, evening.turnout, evening.fame)
 }
 
@@ -374,10 +402,14 @@ proof fn best_cast_is_no_weaker(
     and before.has_best_cast(troupe, evening.sparing(after))
     and after.has_best_cast(better, evening)
   claim after.star_power(better) >= before.star_power(troupe)
+  claim if after.cast is none { before.cast is none }
 
   if before.cast is some(cast) {
     prove is_cast(cast, roles_of(after.act), better, evening.absent)
     stars_add_power(cast, roles_of(after.act), troupe, better)
+
+    // So it was passed over for star power, and not for who's on light duty.
+    if after.cast is some(chosen) { fewer_on_light_duty(cast, chosen, evening.light_duty) }
   }
 }
 

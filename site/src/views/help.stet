@@ -19,7 +19,8 @@ pub view Help(on.close) {
         " Each act is advertised as a share of the ticket."
       </li>
       <li>
-        <b>"Rehearse"</b> " in the big top. Give anybody the night off or light duty, and see what would happen."
+        <b>"Rehearse"</b>
+        " in the big top. Give anybody the night off or light duty, and see what would happen."
       </li>
     </ul>
     <h3>"On tour"</h3>
