@@ -42,7 +42,7 @@ test "there are no figures in winter or at the end, and none for tomorrow on a l
   expect outlook_for(Circus(1)) is none and outlook_for(good_game.after_nights(30)) is none
   found = shown(good_game.after_nights(each(5, 29)))
   expect found.figures.tomorrow is none and found.change_for(:kofi, :light) is not none
-  expect found.offers.all(offer => offer.change.tomorrow is none)
+  expect found.offers.all(row => row.all(change => (change else found.figures).tomorrow is none))
 }
 
 // Tomorrow's takings in fractions of a cent, from the game as it really is the next morning. It

@@ -318,6 +318,33 @@ pub proof fn light_duty_cancels_nothing(
   more_hands_never_cancel(troupe, troupe, bill, other, evening)
 }
 
+// Strain only chooses between casts that are worth the same.
+pub proof fn strain_changes_no_ticket(
+  troupe: Troupe,
+  bill: Bill,
+  evening: Evening,
+  other: Evening,
+) {
+  require other.absent == evening.absent
+    and other.light_duty == evening.light_duty
+    and other.taste == evening.taste
+
+  spec before = Show(troupe, bill, evening)
+  spec after = Show(troupe, bill, other)
+  claim after.worth == before.worth and after.refund_each() == before.refund_each()
+
+  more_hands_never_cancel(troupe, troupe, bill, evening, other)
+  more_hands_never_cancel(troupe, troupe, bill, other, evening)
+
+  // Neither show has more star power than the other, in any act or in all of them.
+  prove every slot in 0..bill_size {
+    after.turns[slot].star_power(troupe) == before.turns[slot].star_power(troupe)
+  }
+
+  prove after.worth >= before.worth
+  prove after.worth <= before.worth
+}
+
 // What one ticket gets back for this act.
 pub spec fn refunded(turn: Turn) -> Int {
   if turn.cast is none { turn.share } else { 0 }
