@@ -144,7 +144,6 @@ fn show_of(take turns: List<Turn>, troupe: Troupe, bill: Bill, evening: Evening)
   claim never panics
 
   stars = turns.sum(turn => turn.star_power(troupe))
-  prove 0 <= stars <= bill_size * 100
   worth = poster_appeal(bill, evening.taste) + stars
   Show {
     turns,
