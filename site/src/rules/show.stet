@@ -354,6 +354,25 @@ proof fn refunds_follow_the_acts(before: Show, after: Show) {
   claim after.refund_each() <= before.refund_each()
 }
 
+// With nobody on light duty, the other troupe just gives its own show.
+pub proof fn restaging_without_light_duty(
+  given: Show,
+  troupe: Troupe,
+  other: Troupe,
+  bill: Bill,
+  evening: Evening,
+) {
+  require given == Show(troupe, bill, evening) and evening.light_duty.is_empty()
+
+  spec restaged = given.restaged(other, bill, evening)
+  spec own = Show(other, bill, evening)
+  claim restaged == own
+
+  prove every turn in given.turns { evening.sparing(turn) == evening }
+  prove every slot in 0..bill_size { restaged.turns[slot] == own.turns[slot] }
+  prove restaged.turns == own.turns
+}
+
 // A show that's restaged with fewer stars has no act that the real one canceled, no act with more
 // star power, and no bigger a crowd. Only star power makes a difference to the crowd.
 pub proof fn more_stars_draw_more(
