@@ -58,7 +58,7 @@ lessons share all of it.
 
 ## The rules that it keeps
 
-These are **proved,** for every troupe, bill and set of absences.
+These are **proved,** for every troupe, bill and choice of who is off or on light duty.
 
 The show:
 
@@ -66,7 +66,9 @@ The show:
   during their night off.
 - An act is canceled only if no complete cast can be made from those who are there. More stars, or
   fewer people off, never cancel an act or add to a ticket's refund.
-- The stage manager picks the cast with the most star power, and of those the least tired.
+- Light duty never cancels an act or changes a ticket's refund, and no act uses more people on light
+  duty than it has to. Of the casts with that few, the stage manager picks the one with the most star
+  power, and of those the least tired.
 - Working out a show never panics or hangs.
 
 The money:
@@ -79,24 +81,38 @@ The money:
 - A night adds just the show that was given to the ledger. No other move changes the ledger, and none
   but a show, a lesson or a purchase changes the cash.
 
+The figures:
+
+- A night adds to the cash just what tonight's figure said.
+- Every change of duty that's allowed has an offer, and changes both figures by just that much.
+- There's a figure for tomorrow just when the tour goes on. It's worked out from the town, fame and
+  strains that the next morning really has, and not from who is then unwell.
+- Each set of people who could be unwell counts for just what a show without them would take, and their
+  weighted sum is rounded to the nearest dollar. Which sets there are, and their chances, is only tested.
+
 The lessons, in any game whose save hasn't been edited:
 
 - Every star that was bought is listed. On every tour, their earnings add up, to the cent, to what
-  the tour took less what the first day's troupe would have taken.
+  the tour took less what the first day's troupe would have taken, with the same people sitting each
+  act out. With nobody on light duty, that's just the show that it would have given by itself.
 - A lesson's "bigger crowds" and "refunds saved" add up to what it earned night by night. On no night
   is that less than nothing, and it's nothing unless its pupil had the star and performed in its skill.
-- An act is saved just when it went on and the first day's troupe had no cast for it, and it saved
-  the crowd times its share. How much of that goes to which lesson is only tested.
+- An act is saved just when it went on and the first day's troupe had no cast for it without those
+  who sat it out, and it saved the crowd times its share. How much of that goes to which lesson is
+  only tested.
 - A lesson is said to have paid off on the first tour by whose end it had earned its own fee. It's
   "Not toured yet" just when no show has been given by a troupe that had its star.
 
-Nights off:
+Nights off and light duty:
 
-- On tour, anybody who isn't unwell can be given the night off or called back, and that leaves
-  everybody else as they were. No move brings back somebody who's unwell before the night is over.
+- On tour, anybody who isn't unwell can be given the night off, full duty, or light duty unless two
+  others are on it. That leaves everybody else as they were. No move brings back somebody who's unwell
+  before the night is over.
+- No more than two are on light duty, and none of them is resting or unwell. Nobody is on it when a
+  tour begins, or after a show.
 - Each role adds two points of strain, up to 100, and a night off or a winter puts it back to four.
-  Each morning's ailments are drawn with those strains, and no more than two people are unwell.
-  Counting somebody's roles is only tested.
+  Light duty first halves it, though not to less than four. Each morning's ailments are drawn with
+  those strains, and no more than two people are unwell. Counting somebody's roles is only tested.
 
 Winter quarters:
 
@@ -119,17 +135,21 @@ first stars a second time. They end at the values that a view is given. Undo, st
 loading a save replace the whole game, so they aren't moves.
 
 These are **checked at run time,** as a save is read: that its numbers are in range, that no act is
-billed twice or without its apparatus, and that a tour under way has the bill and the troupe that it
-set out with. A save that fails is set aside. Its cash isn't checked against its ledger, nor its bill
-against its troupe, so a save that's been edited by hand can cheat.
+billed twice or without its apparatus, that two at most are on light duty tonight and neither is off,
+and that a tour under way has the bill and the troupe that it set out with. A save that fails is set
+aside. Its cash isn't checked against its ledger, nor its bill against its troupe, so a save that's
+been edited by hand can cheat.
 
 Each move is also checked as it's made: the saved game has to be the one that the player saw. The
 compiler checks that nothing is saved in any other way.
 
 These are **only tested:**
 
-- That the page shows those casts, shares, refunds and risks. Tests read back every receipt of a
-  well-played game, up to a full house, and hold it to the poster and the cash.
+- That the page shows those casts, shares, refunds, risks, figures and offers. Tests read back every
+  receipt of a well-played game, up to a full house, and hold it to the poster and the cash.
+- Tomorrow's figure, against a plain count of every way that the morning could go, and each set's
+  chance against the mornings that are really drawn. That the figures don't depend on the game's luck.
+- That a rehearsal keeps to the rules of light duty, and how a tie between equal casts is broken.
 - That the first bill can be cast, and that the seasons come in order.
 - Billing, flair, worth, crowds and fame, against a plain count. That the risk shown is the
   chance of falling ill, and that the same seed gives the same luck.
@@ -159,6 +179,14 @@ The brief leaves these open.
   lacks that star too, so that no night's gain is less than nothing.
 - On a phone, a lesson's row has its name, verdict and profit, and a tap unfolds the rest. The chart
   opens on the latest night's tour, and goes back there after each show.
+- On a phone, a night in the ledger has its town and takings, and a tap unfolds the rest. On a screen
+  that's wider, but too narrow for the whole ledger, the takings stay in view as it scrolls.
+- Half a dollar of tomorrow's figure is rounded up. A button that would change nothing says "±$0", and
+  one that can't be pressed, as during the show, has no figures.
+- The game's very last night says that winter rests everybody, as every tour's last night does.
+- A rehearsal of light duty is for two at most, and like a rehearsed night off, it isn't saved.
+- Light duty can raise tonight's takings. If two are on it and an act needs just one of them, the one
+  with more star power goes on, who may have sat it out while they were on it alone.
 - The rank is kept back until the last night's receipt is closed, which a reload also does.
 - If more than two people would wake up unwell, two of them are picked at random. The risk that the
   page shows allows for that, so resting one person can raise the others' a little.
@@ -171,7 +199,7 @@ The brief leaves these open.
 
 | In site/src | What's there |
 |-|-|
-| rules/ | The game as plain values, with its claims. Begin with casting.stet, show.stet and circus.stet |
+| rules/ | The game as plain values, with its claims. Begin with casting.stet, show.stet and circus.stet. The figures are in outlook.stet |
 | game.stet, stage.stet, screens.stet | The state: the saved game, what's in the ring, and the open screen |
 | starting_over.stet | The question that comes before a new game |
 | views/ | The screens, each with its styles |
