@@ -29,6 +29,17 @@ Nobody is both resting and on light duty: choosing one ends the other, and "Call
 - After the show their strain is halved, rounding down but never below four. Then each role adds its
   usual two points.
 
+## Who plays which part
+
+The stage manager first picks who goes on in an act, as above, and then gives those people their parts.
+That's the same for illness, nights off and light duty, on tour and in rehearsal.
+
+- An act's usual cast is that night's, with everybody there and on full duty. It's whom "in for" names.
+- Anybody who goes on and is in the usual cast keeps their usual part, and the stand-ins take the rest.
+- Somebody still changes parts if that gives the act more star power, or if these people couldn't
+  otherwise fill it. Then as few of the usual cast move as will do it.
+- Any tie that's left goes by the company's order, starting with the lead.
+
 ## The figures
 
 - **Tonight's takings** are to the cent, as things stand.
@@ -44,7 +55,7 @@ A lesson is one star that was bought, and has its own row and its own fee. Each 
 with the first day's troupe, and the same bill, price, fame, absences and light duty. In each act, that
 troupe must also do without anybody on light duty whom the real cast did without, so an understudy is
 credited for letting a colleague sit out. What the night really took beyond that is its gain, and the
-lessons share all of it.
+lessons share all of it. They go by the parts as they're given above, in an old save too.
 
 - **Refunds saved.** An act is saved if it went on, and the first day's troupe couldn't have cast it.
   The crowd times its share goes to the bought stars that its cast needed for their roles, in
