@@ -34,7 +34,7 @@ pub fn Role.candidates(self, troupe: Troupe, absent: [Performer]) -> List<Perfor
 
 // Giving each role to the first person who fits can use up the only one who fits a later role, so
 // this lists every cast. Six people can't make more than 720.
-fn all_casts(roles: [Role], troupe: Troupe, absent: [Performer]) -> List<List<Performer>> {
+pub fn all_casts(roles: [Role], troupe: Troupe, absent: [Performer]) -> List<List<Performer>> {
   claim every cast in result { is_cast(cast, roles, troupe, absent) }
   claim every cast: List<Performer> {
     if is_cast(cast, roles, troupe, absent) { result.has(cast) }
