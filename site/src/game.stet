@@ -5,7 +5,7 @@ import widgets/toasts
 import ./rules/absences { Duty }
 import ./rules/acts { Act, Apparatus }
 import ./rules/bill { Price, Slot }
-import ./rules/circus { Circus, Refusal }
+import ./rules/circus { Circus, Refusal, nights_of }
 import ./rules/outlook { outlook_for }
 import ./rules/show { Show }
 import ./rules/troupe { Performer, Skill }
@@ -18,12 +18,15 @@ var history = undo.History<Circus>.new()
 
 live store = storage.slot("circus", Circus(@first_seed), on.outside_change: @history.clear())
 
+// The ledger follows just this, so that a change of duty doesn't stage every past night again.
+live tours = @circus.tours
+
 pub live circus = @store.value
 pub live season = @circus.season()
 pub live is_winter = @circus.is_winter()
 pub live is_save_unreadable = @store.is_unreadable
 pub live can_undo = @history.can_undo()
-pub live nights = @circus.nights()
+pub live nights = nights_of(@tours)
 pub live outlook = outlook_for(@circus)
 pub live takings = @nights.sum(night => night.show.takings())
 

@@ -5,7 +5,7 @@ import ./rules/absences { Duty, has_room_for }
 import ./rules/bill { Slot }
 import ./rules/circus { Circus, Refusal }
 import ./rules/route { Town }
-import ./rules/show { Evening, Show }
+import ./rules/show { Show }
 import ./rules/troupe { Performer }
 import ./starting_over
 
@@ -30,8 +30,7 @@ pub live light_duty = @evening.light_duty
 pub live show = Show(game.circus.troupe, game.circus.bill, @evening)
 
 // The same show with everybody on full duty, which tells who is standing in for whom.
-pub live usual_show =
-  Show(game.circus.troupe, game.circus.bill, Evening { ..@evening, absent: [], light_duty: [] })
+pub live usual_show = Show(game.circus.troupe, game.circus.bill, @evening.usual())
 
 pub live canceled = @show.canceled()
 pub live recast = @show.recast(@usual_show)

@@ -132,10 +132,10 @@ pub fn Circus.new(seed: u32) -> Circus {
   }
 }
 
-// Every night that has been played, in order. The ledger and the score are read from this.
 pub fn Circus.nights(self) -> List<Night> { nights_of(@tours) }
 
-fn nights_of(tours: [Tour]) -> List<Night> { tours.flat_map(tour => tour.nights()) }
+// Every night that has been played, in order. The ledger and the score are read from this.
+pub fn nights_of(tours: [Tour]) -> List<Night> { tours.flat_map(tour => tour.nights()) }
 
 // `night` counts from 0.
 pub type Season = winter(Region) | touring(region: Region, night: Int) | retired

@@ -85,7 +85,7 @@ fn Figures.less(self, other: Figures) -> Figures {
 
 fn figures(circus: Circus, mornings: [Morning]) -> Figures? {
   evening = try circus.tonight()
-  show = Show(circus.troupe, circus.bill, evening)
+  show = Show.as_picked(circus.troupe, circus.bill, evening)
   tomorrow =
     next_evening(circus, evening, show).map(next => expected_takings(mornings, circus.bill, next))
   Figures { tonight: show.takings(), tomorrow }
@@ -113,7 +113,14 @@ fn mornings_for(troupe: Troupe, bill: Bill, taste: Skill) -> List<Morning> {
 }
 
 fn morning_for(unwell: [Performer], troupe: Troupe, bill: Bill, taste: Skill) -> Morning {
-  show = Show(troupe, bill, Evening { turnout: 0, taste, fame: 0, absent: unwell, strains: rested })
+  show = Show.as_picked(troupe, bill, Evening {
+    turnout: 0,
+    taste,
+    fame: 0,
+    absent: unwell,
+    strains: rested,
+  })
+
   Morning { unwell, worth: show.worth, refund_each: show.refund_each() }
 }
 

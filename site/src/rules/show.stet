@@ -5,6 +5,7 @@ import ./casting {
   Role, Strains, best_cast, fewer_on_light_duty, has_cast, is_cast, light_count, star_power,
   stars_add_power,
 }
+import ./parts { give_parts }
 import ./route { Turnout }
 import ./troupe { Performer, Skill, Troupe }
 
@@ -29,8 +30,19 @@ pub data Evening {
   light_duty: List<Performer> = [],
 }
 
-fn Evening.cast_for(self, act: Act, troupe: Troupe) -> List<Performer>? {
+// The same evening with everybody there and on full duty, whose casts are the usual ones.
+pub fn Evening.usual(self) -> Evening { Evening { ..self, absent: [], light_duty: [] } }
+
+// Who goes on in an act. Their parts may yet be changed.
+fn Evening.pick_for(self, act: Act, troupe: Troupe) -> List<Performer>? {
   best_cast(roles_of(act), troupe, @absent, @strains, @light_duty)
+}
+
+fn Evening.cast_for(self, act: Act, troupe: Troupe) -> List<Performer>? {
+  picked = try @pick_for(act, troupe)
+  if @absent.is_empty() and @light_duty.is_empty() { return picked }
+  usual = @usual().pick_for(act, troupe) else panic("the people who were picked are a cast")
+  give_parts(picked, roles_of(act), troupe, usual)
 }
 
 // The same evening for one act, without anybody on light duty whom this turn did without.
@@ -106,6 +118,18 @@ pub fn Show.new(troupe: Troupe, bill: Bill, evening: Evening) -> Show {
   for slot, share in bill.shares() {
     act = bill.acts[slot]
     turns.push(Turn { act, share, cast: evening.cast_for(act, troupe) })
+  }
+
+  show_of(turns, troupe, bill, evening)
+}
+
+// The show with its people picked, but before they're given their parts. That changes none of its
+// figures, so this is a quicker way to work those out.
+pub fn Show.as_picked(troupe: Troupe, bill: Bill, evening: Evening) -> Show {
+  var turns = List<Turn>()
+  for slot, share in bill.shares() {
+    act = bill.acts[slot]
+    turns.push(Turn { act, share, cast: evening.pick_for(act, troupe) })
   }
 
   show_of(turns, troupe, bill, evening)

@@ -1,4 +1,6 @@
+import ./absences { strains_after }
 import ./bill { Slot }
+import ./good_game
 
 // At $3.90, each of the first bill's shares is the act's billing.
 fn first_show(absent: List<Performer>, taste: Skill = :magic) -> Show {
@@ -109,4 +111,68 @@ test "light duty recasts what it can, and cancels nothing" {
   expect show.turns.filter(turn => not usual.turns.has(turn)).map(turn => turn.act)
     == [:cascade, :hats, :plates]
   expect (show.canceled(), show.crowd, show.takings()) == (0, 86, 344_00)
+}
+
+// Every order of these people. If they're in the company's order, so are the orders.
+fn orders_of(people: [Performer]) -> List<List<Performer>> {
+  if people.is_empty() { return [[]] }
+  people.flat_map(lead => orders_of(people.filter(who => who != lead)).map(rest => [lead] + rest))
+}
+
+// Who plays which part, as README.md words it.
+fn plain_parts(act: Act, troupe: Troupe, evening: Evening) -> List<Performer>? {
+  roles = roles_of(act)
+  picked = try best_cast(roles, troupe, evening.absent, evening.strains, evening.light_duty)
+  usual = best_cast(roles, troupe, [], evening.strains) else panic("more people can cast it too")
+  var best = List<Performer>(), best_score = (-1, 0)
+  for order in orders_of(Performer.all.filter(who => picked.has(who))) {
+    levels = List.filled_by(roles.size, i => troupe.level(order[i], roles[i].skill))
+    if List.filled_by(roles.size, i => levels[i] < roles[i].level).has(true) { continue }
+    kept = usual.count(who => order.find(who) == usual.find(who))
+    score = (levels.sum(level => [0, 0, 8, 25][level]), kept)
+    if score > best_score { (best, best_score) = (order, score) }
+  }
+
+  best
+}
+
+fn check_parts(troupe: Troupe, bill: Bill, evening: Evening) {
+  (show, picked) = (Show(troupe, bill, evening), Show.as_picked(troupe, bill, evening))
+  for turn in show.turns { expect turn.cast == plain_parts(turn.act, troupe, evening) }
+  expect (show.worth, show.crowd, show.refunds()) == (picked.worth, picked.crowd, picked.refunds())
+  expect strains_after(evening, show) == strains_after(evening, picked)
+}
+
+test "any show's parts are what a plain search makes them, and change none of its figures" (
+  troupe: Troupe,
+  changes: List<(Slot, Act)>,
+  evening: Evening,
+) {
+  var bill = Bill()
+  for (slot, act) in changes { _ = bill.replace(slot, act) }
+  check_parts(troupe, bill, evening)
+}
+
+test "so are a well-trained troupe's, with anybody off, on light duty or both" {
+  tour = each(good_game.after_nights(30), good_game.with_most_lessons()).tours[4]
+  for off in Performer.all {
+    for eased in Performer.all {
+      absent = if off == eased { List<Performer>() } else { [off] }
+      check_parts(tour.troupe, tour.bill, Evening { ..tour.evenings[3], absent, light_duty: [] })
+      check_parts(tour.troupe, tour.bill, Evening {
+        ..tour.evenings[3],
+        absent,
+        light_duty: [eased],
+      })
+    }
+  }
+}
+
+test "the usual cast is that night's, so it follows the strains" {
+  // Odile clowns as well as Bruno, so the less tired of them is Pip's usual partner in the pies.
+  troupe = Troupe().supposing(:odile, :clowning, 1)
+  evening = Evening { turnout: 70, taste: :magic, fame: 0, absent: [:bruno], strains: [4; 6] }
+  tired_bruno = Evening { ..evening, strains: [4, 6, 4, 4, 4, 4] }
+  expect Show(troupe, Bill(), evening).turns[3].cast == some([:odile, :pip])
+  expect Show(troupe, Bill(), tired_bruno).turns[3].cast == some([:pip, :odile])
 }

@@ -33,6 +33,15 @@ test "an old save's lessons share what it took beyond the first day's troupe" {
   expect credits.get(Lesson { who: :pip, skill: :strength, star: 1 })?.earned() == some(0)
 }
 
+test "an old save's lessons have each earned what they had before people kept their usual parts" {
+  expect payoffs(json.decode<Circus>(old_save))
+      .map(it => (it.credit.drawn, it.credit.refunds_saved))
+    == [
+      (40_05, 1_643_96), (91_96, 2_563_21), (194_01, 3_237_80), (3_71, 169_36), (0, 0),
+      (201_90, 6_160_48), (36_32, 1_412_70), (151_30, 5_857_52), (22_90, 959_04), (15_33, 672_78),
+    ]
+}
+
 test "the same seed and the same moves still make the same game" {
   expect json.decode<Circus>(old_save) == good_game.after_nights(26)
 }
