@@ -12,6 +12,15 @@ pub fn open_game(circus: Circus) -> BrowserTab {
   tab
 }
 
+const old_save: Str = embed "golden/night_27.json"
+
+pub fn open_old_save() -> BrowserTab {
+  tab = open_blank_tab()
+  tab.store(:local, "circus", old_save)
+  tab.visit("/")
+  tab
+}
+
 pub fn saved(tab: BrowserTab) -> Circus {
   json.try_decode<Circus>(tab.stored(:local, "circus") else "") else panic("no game is saved")
 }

@@ -1,5 +1,7 @@
-import test_tabs { BrowserTab, css, open_blank_tab }
-import ../driving { canceled_titles, on_light_duty, open_game, saved, set_out, ticket, titles_with }
+import test_tabs { BrowserTab, css }
+import ../driving {
+  canceled_titles, on_light_duty, open_game, open_old_save, saved, set_out, ticket, titles_with,
+}
 import ../rules/circus { Circus }
 import ../rules/good_game
 
@@ -7,14 +9,6 @@ with test_tabs
 
 // With this seed, everybody is fit on opening night.
 const all_fit = 1
-const old_save: Str = embed "../golden/night_27.json"
-
-fn open_old_save() -> BrowserTab {
-  tab = open_blank_tab()
-  tab.store(:local, "circus", old_save)
-  tab.visit("/")
-  tab
-}
 
 fn shown(tab: BrowserTab) -> List<Text> { tab.texts(css(".figures dd")) }
 

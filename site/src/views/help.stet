@@ -26,7 +26,7 @@ pub view Help(on.close) {
     <h3>"On tour"</h3>
     <ul>
       <li>
-        "The stage manager recasts every night. Nobody fills two roles in an act, or goes on without the skill."
+        "The stage manager recasts every night. Nobody fills two roles in an act, or goes on without the skill. People keep their usual parts and the stand-ins take the rest, unless a change is needed to fill the act or gives it more star power."
       </li>
       <li>
         "An act is canceled only if there's no way to cast it, and then everybody gets its share back."
