@@ -4,7 +4,9 @@ import ./absences { Duty, certainty, chance_of, rested, strains_after, unwell_se
 import ./bill { Bill }
 import ./circus { Circus }
 import ./route { towns_of }
-import ./show { Evening, Show, Worth, crowd_for, strain_changes_no_ticket }
+import ./show {
+  Evening, Show, Worth, crowd_for, parts_change_nothing_else, strain_changes_no_ticket,
+}
 import ./troupe { Performer, Skill, Troupe }
 
 // `tomorrow` is rounded to a whole dollar, and a tour's last night has none.
@@ -161,6 +163,10 @@ pub proof fn a_night_goes_as_shown(circus: Circus, after: Circus, shown: Figures
   spec mornings = mornings_for(after.troupe, after.bill, after.region().taste)
   claim if after.tonight() is some(next) {
     shown.tomorrow == some(expected_takings(mornings, after.bill, Evening { ..next, absent: [] }))
+  }
+
+  if circus.tonight() is some(evening) {
+    parts_change_nothing_else(circus.troupe, circus.bill, evening)
   }
 }
 

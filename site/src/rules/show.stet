@@ -1,11 +1,12 @@
 // One night's performance: who goes on, who comes to watch, and what they get back.
+import ./absences { strains_after }
 import ./acts { Act, roles_of }
-import ./bill { Bill, Price, bill_size }
+import ./bill { Bill, Price, Slot, bill_size }
 import ./casting {
   Role, Strains, best_cast, fewer_on_light_duty, has_cast, is_cast, light_count, star_power,
   stars_add_power,
 }
-import ./parts { give_parts }
+import ./parts { give_parts, has_best_parts, has_same_people, one_more_kept }
 import ./route { Turnout }
 import ./troupe { Performer, Skill, Troupe }
 
@@ -39,10 +40,19 @@ fn Evening.pick_for(self, act: Act, troupe: Troupe) -> List<Performer>? {
 }
 
 fn Evening.cast_for(self, act: Act, troupe: Troupe) -> List<Performer>? {
+  claim never panics
+  spec turn = Turn { act, share: 0, cast: result }
+  claim turn.has_picked_people(troupe, self)
+  claim turn.has_best_cast(troupe, self)
+  claim turn.has_best_parts(troupe, self)
+
   picked = try @pick_for(act, troupe)
   if @absent.is_empty() and @light_duty.is_empty() { return picked }
   usual = @usual().pick_for(act, troupe) else panic("the people who were picked are a cast")
-  give_parts(picked, roles_of(act), troupe, usual)
+  cast = give_parts(picked, roles_of(act), troupe, usual)
+  proof fewer_on_light_duty(cast, picked, @light_duty)
+  proof fewer_on_light_duty(picked, cast, @light_duty)
+  cast
 }
 
 // The same evening for one act, without anybody on light duty whom this turn did without.
@@ -101,13 +111,12 @@ pub fn Show.new(troupe: Troupe, bill: Bill, evening: Evening) -> Show {
     }
   }
 
-  // Of the casts that can be made, the stage manager picks the best.
-  claim every turn in result.turns {
-    turn.cast
-      == best_cast(roles_of(turn.act), troupe, evening.absent, evening.strains, evening.light_duty)
-  }
-
+  // Of the casts that can be made, the stage manager picks the best, and gives its people their
+  // parts.
+  claim every turn in result.turns { turn.cast == evening.cast_for(turn.act, troupe) }
+  claim every turn in result.turns { turn.has_picked_people(troupe, evening) }
   claim every turn in result.turns { turn.has_best_cast(troupe, evening) }
+  claim every turn in result.turns { turn.has_best_parts(troupe, evening) }
 
   // The troupe only changes the crowd through its star power.
   claim result.worth
@@ -126,6 +135,23 @@ pub fn Show.new(troupe: Troupe, bill: Bill, evening: Evening) -> Show {
 // The show with its people picked, but before they're given their parts. That changes none of its
 // figures, so this is a quicker way to work those out.
 pub fn Show.as_picked(troupe: Troupe, bill: Bill, evening: Evening) -> Show {
+  claim terminates
+  claim never panics
+  claim result.price == bill.price
+  claim every slot in 0..bill_size {
+    result.turns[slot].act == bill.acts[slot] and result.turns[slot].share == bill.shares()[slot]
+  }
+
+  claim every turn in result.turns {
+    turn.cast
+      == best_cast(roles_of(turn.act), troupe, evening.absent, evening.strains, evening.light_duty)
+  }
+
+  claim every turn in result.turns { turn.has_best_cast(troupe, evening) }
+  claim result.worth
+    == poster_appeal(bill, evening.taste) + result.turns.sum(turn => turn.star_power(troupe))
+  claim result.crowd == crowd_for(bill.price, result.worth, evening.turnout, evening.fame)
+
   var turns = List<Turn>()
   for slot, share in bill.shares() {
     act = bill.acts[slot]
@@ -317,7 +343,79 @@ pub proof fn more_hands_never_cancel(
 
   claim after.refund_each() <= before.refund_each()
 
+  // Any cast that went on before could go on now.
+  prove every slot in 0..bill_size {
+    if before.turns[slot].cast is some(cast) {
+      is_cast(cast, roles_of(bill.acts[slot]), better, fuller.absent)
+        and after.turns[slot].cast is not none
+    }
+  }
+
   refunds_follow_the_acts(before, after)
+}
+
+// Giving out the parts changes neither who goes on nor any of the night's figures.
+pub proof fn parts_change_nothing_else(troupe: Troupe, bill: Bill, evening: Evening) {
+  spec before = Show.as_picked(troupe, bill, evening)
+  spec after = Show(troupe, bill, evening)
+  claim every slot in 0..bill_size {
+    every who: Performer { after.turns[slot].has(who) == before.turns[slot].has(who) }
+  }
+
+  claim after.worth == before.worth and after.crowd == before.crowd
+  claim after.refund_each() == before.refund_each() and after.takings() == before.takings()
+  claim after.fame_after(evening.fame) == before.fame_after(evening.fame)
+  claim strains_after(evening, after) == strains_after(evening, before)
+
+  prove every slot in 0..bill_size {
+    after.turns[slot].star_power(troupe) == before.turns[slot].star_power(troupe)
+  }
+
+  star_power_adds_up(before.turns, after.turns, troupe)
+  refunds_follow_the_acts(before, after)
+  refunds_follow_the_acts(after, before)
+  prove every n in 0..=bill_size {
+    after.turns[..n].count(turn => turn.is_canceled())
+      == before.turns[..n].count(turn => turn.is_canceled())
+  }
+
+  prove after.canceled() == before.canceled()
+  prove after.crowd == before.crowd
+  prove every who: Performer { after.roles_played(who) == before.roles_played(who) } by {
+    prove every n in 0..=bill_size {
+      after.turns[..n].count(turn => turn.has(who))
+        == before.turns[..n].count(turn => turn.has(who))
+    }
+  }
+}
+
+// Nobody is moved for nothing. If the same people could put somebody back in the part that they
+// have in the usual show, that would cost star power, or move a colleague who has kept their own.
+pub proof fn nobody_is_moved_for_nothing(
+  troupe: Troupe,
+  bill: Bill,
+  evening: Evening,
+  slot: Slot,
+  cast: [Performer],
+  usual: [Performer],
+  other: [Performer],
+  part: Int,
+) {
+  spec roles = roles_of(bill.acts[slot])
+
+  require Show(troupe, bill, evening).turns[slot].cast is some(given) and given == cast
+  require Show(troupe, bill, evening.usual()).turns[slot].cast is some(regulars)
+    and regulars == usual
+  require is_cast(other, roles, troupe, []) and has_same_people(other, cast)
+  require 0 <= part < roles.size and cast[part] != usual[part] and other[part] == usual[part]
+
+  claim star_power(other, roles, troupe) < star_power(cast, roles, troupe)
+    or any i in 0..roles.size { cast[i] == usual[i] and other[i] != usual[i] }
+
+  prove has_best_parts(cast, roles, troupe, usual)
+  if every i in 0..roles.size { cast[i] != usual[i] or other[i] == usual[i] } {
+    one_more_kept(cast, other, usual, part)
+  }
 }
 
 // Light duty never cancels an act or changes a refund.
@@ -341,7 +439,7 @@ pub proof fn light_duty_cancels_nothing(
   more_hands_never_cancel(troupe, troupe, bill, other, evening)
 }
 
-// Strain only chooses between casts that are worth the same.
+// Strain only chooses between casts that are worth the same, with or without their parts given out.
 pub proof fn strain_changes_no_ticket(
   troupe: Troupe,
   bill: Bill,
@@ -353,19 +451,42 @@ pub proof fn strain_changes_no_ticket(
     and other.taste == evening.taste
 
   spec before = Show(troupe, bill, evening)
-  spec after = Show(troupe, bill, other)
+  spec after = Show.as_picked(troupe, bill, other)
   claim after.worth == before.worth and after.refund_each() == before.refund_each()
 
-  more_hands_never_cancel(troupe, troupe, bill, evening, other)
-  more_hands_never_cancel(troupe, troupe, bill, other, evening)
+  prove every slot in 0..bill_size {
+    after.turns[slot].has_best_cast(troupe, other)
+      and before.turns[slot].has_best_cast(troupe, evening)
+  }
+
+  prove every slot in 0..bill_size { refunded(after.turns[slot]) == refunded(before.turns[slot]) }
+  refunds_follow_the_acts(before, after)
+  refunds_follow_the_acts(after, before)
 
   // Neither show has more star power than the other, in any act or in all of them.
   prove every slot in 0..bill_size {
     after.turns[slot].star_power(troupe) == before.turns[slot].star_power(troupe)
   }
 
-  prove after.worth >= before.worth
-  prove after.worth <= before.worth
+  star_power_adds_up(before.turns, after.turns, troupe)
+}
+
+proof fn star_power_adds_up(before: [Turn], after: [Turn], troupe: Troupe) {
+  require before.size == after.size
+  require every turn in before {
+    if turn.cast is some(cast) { cast.size == roles_of(turn.act).size }
+  }
+
+  require every turn in after {
+    if turn.cast is some(cast) { cast.size == roles_of(turn.act).size }
+  }
+
+  require every i in 0..before.size { after[i].star_power(troupe) == before[i].star_power(troupe) }
+  claim after.sum(turn => turn.star_power(troupe)) == before.sum(turn => turn.star_power(troupe))
+
+  if before.size > 0 {
+    star_power_adds_up(before[..before.size - 1], after[..after.size - 1], troupe)
+  }
 }
 
 // What one ticket gets back for this act.
@@ -454,6 +575,18 @@ pub spec fn Turn.has_best_cast(self, troupe: Troupe, evening: Evening) -> Bool {
           and star_power(cast, roles, troupe) <= star_power(chosen, roles, troupe))
     }
   }
+}
+
+spec fn Turn.has_picked_people(self, troupe: Troupe, evening: Evening) -> Bool {
+  picked = best_cast(roles_of(@act), troupe, evening.absent, evening.strains, evening.light_duty)
+  cast = @cast else return picked is none
+  picked is some(people) and has_same_people(cast, people)
+}
+
+spec fn Turn.has_best_parts(self, troupe: Troupe, evening: Evening) -> Bool {
+  cast = @cast else return true
+  best_cast(roles_of(@act), troupe, [], evening.strains) is some(usual)
+    and has_best_parts(cast, roles_of(@act), troupe, usual)
 }
 
 proof fn best_cast_is_no_weaker(
