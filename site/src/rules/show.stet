@@ -47,6 +47,8 @@ fn Evening.cast_for(self, act: Act, troupe: Troupe) -> List<Performer>? {
   claim turn.has_best_parts(troupe, self)
 
   picked = try @pick_for(act, troupe)
+
+  // With everybody there and on full duty, that's the usual cast.
   if @absent.is_empty() and @light_duty.is_empty() { return picked }
   usual = @usual().pick_for(act, troupe) else panic("the people who were picked are a cast")
   cast = give_parts(picked, roles_of(act), troupe, usual)
@@ -374,18 +376,21 @@ pub proof fn parts_change_nothing_else(troupe: Troupe, bill: Bill, evening: Even
   star_power_adds_up(before.turns, after.turns, troupe)
   refunds_follow_the_acts(before, after)
   refunds_follow_the_acts(after, before)
-  prove every n in 0..=bill_size {
-    after.turns[..n].count(turn => turn.is_canceled())
-      == before.turns[..n].count(turn => turn.is_canceled())
-  }
-
+  counts_agree(before.turns, after.turns, turn => turn.is_canceled())
   prove after.canceled() == before.canceled()
   prove after.crowd == before.crowd
   prove every who: Performer { after.roles_played(who) == before.roles_played(who) } by {
-    prove every n in 0..=bill_size {
-      after.turns[..n].count(turn => turn.has(who))
-        == before.turns[..n].count(turn => turn.has(who))
-    }
+    counts_agree(before.turns, after.turns, turn => turn.has(who))
+  }
+}
+
+proof fn counts_agree(before: [Turn], after: [Turn], counts: fn(Turn) -> Bool) {
+  require before.size == after.size
+  require every i in 0..before.size { counts(after[i]) == counts(before[i]) }
+  claim after.count(counts) == before.count(counts)
+
+  if before.size > 0 {
+    counts_agree(before[..before.size - 1], after[..after.size - 1], counts)
   }
 }
 
