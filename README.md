@@ -80,6 +80,11 @@ The show:
 - Light duty never cancels an act or changes a ticket's refund, and no act uses more people on light
   duty than it has to. Of the casts with that few, the stage manager picks the one with the most star
   power, and of those the least tired.
+- Giving out the parts doesn't change who goes on in an act, or the night's crowd, refunds, takings,
+  fame or strains. Those people couldn't have more star power in other parts, or as much with more of
+  them in their usual ones.
+- Nobody is moved for nothing: if the same people could put somebody back in their usual part, that
+  would cost star power, or move a colleague who has kept theirs.
 - Working out a show never panics or hangs.
 
 The money:
@@ -160,7 +165,9 @@ These are **only tested:**
   receipt of a well-played game, up to a full house, and hold it to the poster and the cash.
 - Tomorrow's figure, against a plain count of every way that the morning could go, and each set's
   chance against the mornings that are really drawn. That the figures don't depend on the game's luck.
-- That a rehearsal keeps to the rules of light duty, and how a tie between equal casts is broken.
+- That a rehearsal keeps to the rules of light duty, and how a tie between equal casts, or between
+  equal ways to give out the parts, is broken. That the ring, its caption and the poster show the same
+  parts, and whom "in for" names.
 - That the first bill can be cast, and that the seasons come in order.
 - Billing, flair, worth, crowds and fame, against a plain count. That the risk shown is the
   chance of falling ill, and that the same seed gives the same luck.
@@ -198,6 +205,8 @@ The brief leaves these open.
 - A rehearsal of light duty is for two at most, and like a rehearsed night off, it isn't saved.
 - Light duty can raise tonight's takings. If two are on it and an act needs just one of them, the one
   with more star power goes on, who may have sat it out while they were on it alone.
+- Nobody goes on without the skill, so a regular gives up their part if the act can't be filled with
+  them in it. With no lessons and Kofi off, Pip juggles the hats and Bruno is the Thief, "in for Pip".
 - The rank is kept back until the last night's receipt is closed, which a reload also does.
 - If more than two people would wake up unwell, two of them are picked at random. The risk that the
   page shows allows for that, so resting one person can raise the others' a little.
@@ -210,7 +219,7 @@ The brief leaves these open.
 
 | In site/src | What's there |
 |-|-|
-| rules/ | The game as plain values, with its claims. Begin with casting.stet, show.stet and circus.stet. The figures are in outlook.stet |
+| rules/ | The game as plain values, with its claims. Begin with casting.stet, parts.stet, show.stet and circus.stet. The figures are in outlook.stet |
 | game.stet, stage.stet, screens.stet | The state: the saved game, what's in the ring, and the open screen |
 | starting_over.stet | The question that comes before a new game |
 | views/ | The screens, each with its styles |
