@@ -69,7 +69,12 @@ lessons share all of it. They go by the parts as they're given above, in an old 
 
 ## The rules that it keeps
 
-These are **proved,** for every troupe, bill and choice of who is off or on light duty.
+These are **proved,** for every troupe, bill and choice of who is off or on light duty. The proofs
+cover the game's rules, and not the page. That each button makes the right move, and that the screen
+shows the right casts and amounts, is only tested.
+
+A *move* is anything that the player does to the game, apart from Undo and starting over. *Star power*
+is what a cast's second and third stars add to a ticket's worth. *Strain* is how tired somebody is.
 
 The show:
 
@@ -81,16 +86,16 @@ The show:
   duty than it has to. Of the casts with that few, the stage manager picks the one with the most star
   power, and of those the least tired.
 - Giving out the parts doesn't change who goes on in an act, or the night's crowd, refunds, takings,
-  fame or strains. Those people couldn't have more star power in other parts, or as much with more of
-  them in their usual ones.
+  fame or strains.
+- The parts are given out for the most star power, and then to keep the most people in their usual ones.
 - Nobody is moved for nothing: if the same people could put somebody back in their usual part, that
   would cost star power, or move a colleague who has kept theirs.
 - Working out a show never panics or hangs.
 
 The money:
 
-- The twelve advertised shares add up to the ticket, to the cent, and each is within a cent of its
-  act's proportion of the billing.
+- The twelve advertised shares add up to the ticket, to the cent. Each is within a cent of its fair
+  part, going by the act's billing, which is its draw adjusted for its place in the running order.
 - Each ticket is refunded exactly the shares of the canceled acts, and a night adds exactly the rest
   of its sales to the cash. The receipt has a line for each canceled act, which is the crowd times
   its share, and the sales less those lines are the takings.
@@ -100,22 +105,25 @@ The money:
 The figures:
 
 - A night adds to the cash just what tonight's figure said.
-- Every change of duty that's allowed has an offer, and changes both figures by just that much.
+- A button's offer is just the difference between the figures now and those after a trial of its
+  change of duty. That the trial makes the same change as the button is only tested.
 - There's a figure for tomorrow just when the tour goes on. It's worked out from the town, fame and
   strains that the next morning really has, and not from who is then unwell.
-- Each set of people who could be unwell counts for just what a show without them would take, and their
-  weighted sum is rounded to the nearest dollar. Which sets there are, and their chances, is only tested.
+- Tomorrow's figure is an average over who could be unwell. The takings without any given people are
+  worked out exactly, and the average is rounded to the nearest dollar. That it averages the right
+  shows, each by its right chance, is only tested.
 
 The lessons, in any game whose save hasn't been edited:
 
-- Every star that was bought is listed. On every tour, their earnings add up, to the cent, to what
-  the tour took less what the first day's troupe would have taken, with the same people sitting each
-  act out. With nobody on light duty, that's just the show that it would have given by itself.
+- Every star that was bought is listed as a lesson.
+- On every tour, the lessons' earnings add up, to the cent, to what the tour took beyond what the
+  first day's troupe would have taken. That troupe has the same people off, and does without anybody
+  on light duty who sat an act out.
 - A lesson's "bigger crowds" and "refunds saved" add up to what it earned night by night. On no night
   is that less than nothing, and it's nothing unless its pupil had the star and performed in its skill.
 - An act is saved just when it went on and the first day's troupe had no cast for it without those
-  who sat it out, and it saved the crowd times its share. How much of that goes to which lesson is
-  only tested.
+  who sat it out. It saved the crowd times its share. Which lessons get that money, and that it's
+  counted as "refunds saved" and not as "bigger crowds", is only tested.
 - A lesson is said to have paid off on the first tour by whose end it had earned its own fee. It's
   "Not toured yet" just when no show has been given by a troupe that had its star.
 
@@ -127,8 +135,9 @@ Nights off and light duty:
 - No more than two are on light duty, and none of them is resting or unwell. Nobody is on it when a
   tour begins, or after a show.
 - Each role adds two points of strain, up to 100, and a night off or a winter puts it back to four.
-  Light duty first halves it, though not to less than four. Each morning's ailments are drawn with
-  those strains, and no more than two people are unwell. Counting somebody's roles is only tested.
+  Light duty first halves it, though not to less than four. Counting somebody's roles is only tested.
+- No more than two people wake up unwell, and the draw is given the strains that last night left.
+  That more strain makes somebody likelier to fall ill is only tested.
 
 Winter quarters:
 
@@ -142,13 +151,14 @@ Winter quarters:
 - During a tour, the bill and the price are always the ones in that tour's record.
 - A move that's refused changes nothing.
 - The people that the bill says an act can't do without are just those without whom it has no cast.
-- The page never sets out or starts over unless the player has said yes in a dialog. This one
-  rests on Stet's experimental model of a page. That the yes was to that question is only tested.
+- The buttons for setting out and starting over do nothing until the player has said yes in a dialog.
+  This is the one proof about the page, and rests on Stet's experimental model of one. That the yes
+  was to that question, and that no other button does the same without asking, isn't proved.
 
 **Where the proofs stop.** They're about calls that return, and suppose that memory doesn't run out.
 They hold for whatever the tables say, so tests write out the roles, draws, prices, fees, towns and
-first stars a second time. They end at the values that a view is given. Undo, starting over and
-loading a save replace the whole game, so they aren't moves.
+first stars a second time. Undo, starting over and loading a save replace the whole game, so the rules
+about moves don't cover them.
 
 These are **checked at run time,** as a save is read: that its numbers are in range, that no act is
 billed twice or without its apparatus, that two at most are on light duty tonight and neither is off,
