@@ -66,3 +66,78 @@ tests weren't run on that copy. None of the slips is in the program, but the pro
 - "Bigger crowds" and "Refunds saved" change places.
 - The ring and the poster ignore who is off.
 - Setting the price also sets out on tour, without asking.
+
+## 2027-01-09, a second review, at 623b6f3
+
+This one looked where the first didn't. It found four more bugs, all in the page, and none changes a
+cast or an amount. The first review's two haven't been fixed.
+
+### What was tried
+
+All of it was on the site that `stet release` writes, in Chromium. Touch and high contrast were
+Chromium's emulations, and not a real phone or Windows. These held:
+
+- The advice, for 150 random troupes and bills, against a separate model: every lesson's hint, "Vital
+  to", "Can't do without", the manager's worry, why an act is canceled, and the price's forecast.
+- Who really falls ill. Over 2,000 seeds of the sample save, each was within two points of the risk shown.
+- A game with all 60 lessons, begun with extra cash. Its slowest press took 0.2 seconds, or 0.9 with the
+  processor slowed six times.
+- Sorting both tables by every column, both ways. A tour and the bill by keyboard. Undo while an act is
+  lifted, a show that ends behind the help, Back to an older copy of the page, blocked storage and dark mode.
+
+Five games' screens were also searched for text that's cut off or overlaps, at 28 widths from 320 to 1,920.
+
+### Bugs
+
+**1. In high contrast, the lessons show everybody with three stars in every skill.**
+
+- Input: turn on forced colors, as a Windows contrast theme does (`forced-colors: active` in Chromium's
+  tools). In a new game, open "Lessons".
+- Right: Mabel has two stars in aerial, one in balance and none in the rest, as she does in ordinary
+  colors. This is the one screen that lists people's stars, and lessons are chosen by them.
+- Seen: all 42 rows read "★★★", with the three stars alike, in a light theme or a dark one. A known
+  skill's name is still bold, but one star can't be told from two.
+- In the sample save's box office, the bars under "Earnings by tour, against fees" vanish too, and so
+  do the colors in the chart's key, so it no longer says whose dot is whose.
+
+**2. On a touch screen, what a lesson earned on each tour can't be read.**
+
+- Input: open the sample save (site/src/golden/night_27.json) at 390 by 844 with touch. In "Box office",
+  unfold "Odile, 3rd star in balance", and tap its bar, or hold a finger on it.
+- Right: the tours' amounts can be had, such as "Tour 4: $2,817.34", as they can by mouse or keyboard.
+  SPEC.md has the box office show training over several tours, and README.md says that on a phone a tap
+  unfolds the rest of the row.
+- Seen: the bar takes the focus, but nothing appears. Those amounts aren't written anywhere else, and no
+  key says which color is which tour.
+
+**3. On a touch screen under 350 pixels wide, "Raise the curtain" runs off the edge.**
+
+- Input: at 320 by 568 with touch, set out on tour in a new game.
+- Right: the game's main button fits on the screen, as it does at 360.
+- Seen: it ends 30 pixels past the edge, and reads "Raise the curta". All five screens then scroll
+  sideways while the circus is on tour. It can still be pressed. The widths will vary with the fonts.
+
+**4. Undo forgets a purchase after 1,000 more steps.** That's rare, but each arrow key on the price is a step.
+
+- Input: in a new game, teach Mabel juggling. On the price, press Right 90 times and Left 90 times, and
+  do that six times in all, which is under a minute of holding the keys. Press Undo until it's disabled.
+- Right: the cash is $700.00 and the price $4.00. README.md says that Undo takes back any of the winter's
+  choices until you set out or reload, and names no limit.
+- Seen: Undo stops after 1,000 presses, with $550.00 in cash, the lesson kept and the price at $10.00.
+
+### For the owner to decide
+
+- **A browser that's killed loses the latest nights.** Two nights of the sample save were played, and
+  Chromium was killed three seconds later. It opened on night 27 again, with $5,774.67 less and no
+  warning. Closing it normally kept both. `stet doc PAGES.saving` says that up to a minute can go.
+- **On a tablet, or a phone on its side, the training table hides its answer.** From 769 to about 900
+  pixels wide, the profit and "Paid off on tour 3" are out of sight until the table is scrolled sideways.
+  At 1,180 the verdict still runs past the edge. The ledger keeps its takings in view at those widths.
+- **A double click on a lesson buys two stars.** On Mabel's juggling, "$150" takes $600 and both her
+  lessons for the winter. Undo gives them back.
+- **Scrolling with a finger that lands on the price's slider sets the price.** One swipe straight down
+  took it from $4.00 to $10.20. The panel shows the new price.
+- **On a phone on its side, the show starts out of sight.** At 844 by 390, "Raise the curtain" leaves all
+  but the top of the tent below the screen, and the acts go by until the player scrolls.
+- **Shift+Tab can put the focus on a button that's hidden under the masthead.** At 800 by 600, that
+  happened on 2 of 30 lessons' buttons, where Enter would buy the lesson.
