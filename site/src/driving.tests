@@ -5,8 +5,9 @@ import ./rules/circus { Circus }
 import ./rules/troupe { Performer }
 
 // Opens the page on a saved game, so that a test knows who will be unwell.
-pub fn open_game(circus: Circus) -> BrowserTab {
+pub fn open_game(circus: Circus, has_touch: Bool = false) -> BrowserTab {
   tab = open_blank_tab()
+  if has_touch { tab.add_touch_screen() }
   tab.store(:local, "circus", json.encode(circus))
   tab.visit("/")
   tab
@@ -14,8 +15,9 @@ pub fn open_game(circus: Circus) -> BrowserTab {
 
 const old_save: Str = embed "golden/night_27.json"
 
-pub fn open_old_save() -> BrowserTab {
+pub fn open_old_save(has_touch: Bool = false) -> BrowserTab {
   tab = open_blank_tab()
+  if has_touch { tab.add_touch_screen() }
   tab.store(:local, "circus", old_save)
   tab.visit("/")
   tab

@@ -1,0 +1,59 @@
+import test_tabs { BrowserTab, css }
+import ../driving { open_game }
+import ../rules/circus { Circus }
+
+with test_tabs
+
+const slider = "Ticket price"
+const thumb_width = 16.0
+
+fn open_on_a_phone() -> BrowserTab {
+  tab = open_game(Circus(1), has_touch: true)
+  tab.resize(390, 844)
+  tab.tap("The bill")
+  tab
+}
+
+// How far along the slider a price is. A new game's runs from $1 to $11.
+fn x_of(tab: BrowserTab, cents: Int) -> F64 {
+  travel = tab.bounding_box(slider).width - thumb_width
+  thumb_width / 2.0 + travel * F64(cents - 1_00) / 10_00.0
+}
+
+fn middle(tab: BrowserTab) -> F64 { tab.bounding_box(slider).height / 2.0 }
+
+// Puts a finger on the first price, and slides it through the others without lifting it.
+fn slide(tab: BrowserTab, prices: [Int]) {
+  tab.finger_down(slider, x_of(tab, prices[0]), middle(tab))
+  for cents in prices[1..] { tab.finger_move(slider, x_of(tab, cents), middle(tab)) }
+}
+
+fn drag(tab: BrowserTab, prices: [Int]) {
+  slide(tab, prices)
+  tab.finger_up()
+}
+
+// The price, where the slider is, the tickets and the sales.
+fn panel(tab: BrowserTab) -> List<Text> {
+  tab.texts(css("output")) + [tab.value(slider)] + tab.texts(css(".pricing dd"))[1..]
+}
+
+test "after a finger has dragged the price away and back, the panel follows a button" {
+  tab = open_on_a_phone()
+  drag(tab, [4_00, 7_00, 4_00])
+  tab.tap("Charge $5.50")
+  expect panel(tab) == ["$5.50", "550", "550", "$3,025.00"] and tab.is_disabled("Charge $5.50")
+  tab.tap("Undo")
+  expect panel(tab) == ["$4.00", "400", "698", "$2,792.00"] and tab.is_disabled("Undo")
+}
+
+test "after a finger has dragged the price away and back, the panel follows Undo" {
+  tab = open_on_a_phone()
+  drag(tab, [4_00, 7_00])
+  expect panel(tab) == ["$7.00", "700", "399", "$2,793.00"]
+  drag(tab, [7_00, 5_00, 7_00])
+  tab.tap("Undo")
+  expect panel(tab) == ["$4.00", "400", "698", "$2,792.00"]
+  tab.tap("Set out on tour")
+  expect tab.has_text(css("dialog"), "A ticket will cost $4.00,")
+}
