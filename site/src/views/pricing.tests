@@ -1,5 +1,5 @@
 import test_tabs { BrowserTab, css }
-import ../driving { open_game }
+import ../driving { open_game, saved }
 import ../rules/circus { Circus }
 
 with test_tabs
@@ -56,4 +56,82 @@ test "after a finger has dragged the price away and back, the panel follows Undo
   expect panel(tab) == ["$4.00", "400", "698", "$2,792.00"]
   tab.tap("Set out on tour")
   expect tab.has_text(css("dialog"), "A ticket will cost $4.00,")
+}
+
+// There are only a few prices, so that a drag often ends on the one that's set.
+table Stop | cents: Int {
+  low      | 2_00
+  first    | 4_00
+  high     | 7_00
+}
+
+// Everything that a player can do to the price.
+type Gesture =
+  | tap(Stop)
+  | finger_drag(from: Stop, to: Stop)
+  | mouse_drag(from: Stop, to: Stop)
+  | interrupted_drag(to: Stop)
+  | left_arrow
+  | charge
+  | undo
+
+type Gestures = List<Gesture> where it.size <= 5
+
+// Makes a gesture, and returns the price that the player chose by it. Each drag goes by way of $10.
+fn make(tab: BrowserTab, gesture: Gesture, price: Int) -> Int {
+  match gesture {
+    :tap(stop) => {
+      drag(tab, [stop.cents])
+      stop.cents
+    }
+    :finger_drag(from, to) => {
+      drag(tab, [from.cents, 10_00, to.cents])
+      to.cents
+    }
+    :mouse_drag(from, to) => {
+      tab.point_at(slider, x_of(tab, from.cents), middle(tab))
+      tab.pointer_down()
+      for cents in [10_00, to.cents] { tab.point_at(slider, x_of(tab, cents), middle(tab)) }
+      tab.pointer_up()
+      to.cents
+    }
+    :interrupted_drag(to) => {
+      slide(tab, [10_00, to.cents])
+      tab.cancel_touch()
+      price
+    }
+    :left_arrow => {
+      tab.press_in(slider, "left")
+      price - 10
+    }
+    :charge => {
+      if price != 5_50 { tab.tap("Charge $5.50") }
+      5_50
+    }
+    :undo => {
+      if tab.is_enabled("Undo") { tab.tap("Undo") }
+      price
+    }
+  }
+}
+
+test "the price that's shown is the one that was chosen and will be charged" (gestures: Gestures) {
+  set_time_limit(120s)
+  tab = open_on_a_phone()
+  var price = 4_00, earlier = List<Int>()
+  for gesture in gestures {
+    chosen = make(tab, gesture, price)
+    if gesture == :undo {
+      price = earlier.pop() else price
+    } else if chosen != price {
+      earlier.push(price)
+      price = chosen
+    }
+
+    circus = saved(tab)
+    expected = forecast(circus.bill.price, 5_52, circus.region(), circus.fame)
+    expect circus.bill.price == price and tab.is_disabled("Undo") == earlier.is_empty()
+    expect panel(tab)
+      == [money(price), "{price}", expected.tickets.with_commas(), money(expected.sales)]
+  }
 }
