@@ -1,4 +1,4 @@
-import test_tabs { BrowserTab, css }
+import test_tabs { BrowserTab, css, wait }
 import ../driving { open_game, saved }
 import ../rules/circus { Circus }
 
@@ -56,6 +56,20 @@ test "after a finger has dragged the price away and back, the panel follows Undo
   expect panel(tab) == ["$4.00", "400", "698", "$2,792.00"]
   tab.tap("Set out on tour")
   expect tab.has_text(css("dialog"), "A ticket will cost $4.00,")
+}
+
+test "a finger that scrolls the page from the slider leaves the price alone" {
+  tab = open_on_a_phone()
+  tab.scroll_by(css(".pricing"), 0.0, 2000.0)
+  wait(1s)
+  slide(tab, [10_20])
+  before = tab.bounding_box(slider).y
+  tab.finger_move(slider, x_of(tab, 10_20), middle(tab) + 200.0)
+  tab.finger_up()
+  expect tab.bounding_box(slider).y > before + 100.0
+  expect panel(tab) == ["$4.00", "400", "698", "$2,792.00"] and tab.is_disabled("Undo")
+  shares = tab.texts(css(".entry .share")).filter_map(share => share.replace("$0.", "").to_int())
+  expect shares.size == 12 and shares.sum() == 4_00
 }
 
 // There are only a few prices, so that a drag often ends on the one that's set.
