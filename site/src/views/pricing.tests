@@ -33,6 +33,12 @@ fn drag(tab: BrowserTab, prices: [Int]) {
   tab.finger_up()
 }
 
+// This leaves room on the screen to swipe either way from the slider.
+fn scroll_to_the_end(tab: BrowserTab) {
+  tab.scroll_by(css(".pricing"), 0.0, 2000.0)
+  wait(1s)
+}
+
 // The price, where the slider is, the tickets and the sales.
 fn panel(tab: BrowserTab) -> List<Text> {
   tab.texts(css("output")) + [tab.value(slider)] + tab.texts(css(".pricing dd"))[1..]
@@ -60,8 +66,7 @@ test "after a finger has dragged the price away and back, the panel follows Undo
 
 test "a finger that scrolls the page from the slider leaves the price alone" {
   tab = open_on_a_phone()
-  tab.scroll_by(css(".pricing"), 0.0, 2000.0)
-  wait(1s)
+  scroll_to_the_end(tab)
   slide(tab, [10_20])
   before = tab.bounding_box(slider).y
   tab.finger_move(slider, x_of(tab, 10_20), middle(tab) + 200.0)
@@ -79,12 +84,17 @@ table Stop | cents: Int {
   high     | 7_00
 }
 
+// How many pixels a swipe strays to the side, as it goes 100 up or down.
+type Drift = Int where -60 <= it <= 60
+
 // Everything that a player can do to the price.
 type Gesture =
   | tap(Stop)
   | finger_drag(from: Stop, to: Stop)
   | mouse_drag(from: Stop, to: Stop)
   | interrupted_drag(to: Stop)
+  | swipe(from: Stop, is_down: Bool, drift: Drift)
+  | touch_while_scrolling(Stop)
   | left_arrow
   | charge
   | undo
@@ -112,6 +122,22 @@ fn make(tab: BrowserTab, gesture: Gesture, price: Int) -> Int {
     :interrupted_drag(to) => {
       slide(tab, [10_00, to.cents])
       tab.cancel_touch()
+      price
+    }
+    :swipe(from, is_down, drift) => {
+      scroll_to_the_end(tab)
+      slide(tab, [from.cents])
+      y = middle(tab) + (if is_down { 100.0 } else { -100.0 })
+      tab.finger_move(slider, x_of(tab, from.cents) + F64(drift), y)
+      tab.finger_up()
+      price
+    }
+    :touch_while_scrolling(stop) => {
+      scroll_to_the_end(tab)
+      tab.finger_down(css(".pricing h2"), 10.0, 10.0, finger: 2)
+      tab.finger_move(css(".pricing h2"), 10.0, 70.0, finger: 2)
+      drag(tab, [stop.cents])
+      tab.finger_up(2)
       price
     }
     :left_arrow => {
