@@ -9,6 +9,13 @@ const step = 10
 const chart_width = 320
 const chart_height = 110
 
+// A finger that has strayed by no more pixels than this may still be tapping.
+const tap_radius = 10.0
+
+// What's being done to the slider. The browser moves the thumb as soon as a finger lands, and may
+// go on moving it while the page scrolls, so not every move is a choice of price.
+type Grip = free | pressed(x: F64, y: F64) | sliding | scrolling
+
 live worth = stage.usual_show.worth
 live fair_price = in_range(@worth / step * step)
 
@@ -24,11 +31,33 @@ fn forecast_at(price: Price) -> Forecast {
 pub view Pricing() {
   // Where the slider is being held. A price is only saved, as one step to undo, when it's let go.
   var held: Int? = none
+  var grip = Grip.free
 
   live price = in_range(@held else game.circus.bill.price)
   live expected = forecast_at(@price)
 
-  <section class="pricing sheet">
+  fn let_go() {
+    if @held is some(cents) { game.set_price(in_range(cents)) }
+    @held = none
+    @grip = :free
+  }
+
+  fn give_way_to_scrolling() {
+    @held = none
+    @grip = :scrolling
+  }
+
+  // The way that a finger sets off tells a scroll from a drag. The browser goes by the same rule,
+  // but doesn't say so in time for a flick.
+  fn follow(event: PointerEvent) {
+    :pressed(x, y) = @grip else return
+    (across, along) = ((event.client_y - y).abs(), (event.client_x - x).abs())
+    if max(across, along) <= tap_radius { return }
+    if across > along { give_way_to_scrolling() } else { @grip = :sliding }
+  }
+
+  // The slider would capture the pointer if it heard the moves as well as the press.
+  <section class="pricing sheet" on.pointermove={if event.touch { follow(event) }}>
     <header><h2>"Ticket price"</h2> <output>{money(@price)}</output></header>
     <SalesCurve price={@price}/>
     <input
@@ -40,11 +69,16 @@ pub view Pricing() {
       step={step}
       disabled={not game.is_winter}
       value={Int(@price)}
-      on.input={@held = value}
-      on.change={
-        game.set_price(in_range(value))
-        @held = none
-      }
+      on.pointerdown={@grip = :pressed(event.client_x, event.client_y)}
+      // A finger that lands while the page is already scrolling sends no pointer events.
+      on.touchstart={if @grip is :free { give_way_to_scrolling() }}
+      on.pointercancel={if event.touch { give_way_to_scrolling() } else { @held = none }}
+      on.input={if @grip is not :scrolling { @held = value }}
+      on.change={let_go()}
+      // A drag that ends where it began sends no change.
+      on.pointerup={let_go()}
+      on.touchend={let_go()}
+      on.touchcancel={let_go()}
       on.blur={@held = none}
     />
     <dl>
