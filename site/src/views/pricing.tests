@@ -1,3 +1,4 @@
+import random
 import test_tabs { BrowserTab, css, wait }
 import ../driving { open_game, saved }
 import ../rules/circus { Circus }
@@ -84,22 +85,33 @@ table Stop | cents: Int {
   high     | 7_00
 }
 
-// How many pixels a swipe strays to the side, as it goes 100 up or down.
-type Drift = Int where -60 <= it <= 60
-
-// Everything that a player can do to the price.
+// Everything that a player can do to the price. A swipe goes 100 pixels up or down, and `drift`
+// pixels to the side.
 type Gesture =
   | tap(Stop)
   | finger_drag(from: Stop, to: Stop)
   | mouse_drag(from: Stop, to: Stop)
   | interrupted_drag(to: Stop)
-  | swipe(from: Stop, is_down: Bool, drift: Drift)
+  | swipe(from: Stop, is_down: Bool, drift: Int)
   | touch_while_scrolling(Stop)
   | left_arrow
   | charge
   | undo
 
-type Gestures = List<Gesture> where it.size <= 5
+// Each gesture with each of its choices, and plenty of Undo.
+fn all_gestures() -> List<Gesture> {
+  var all = List<Gesture>()
+  for stop in Stop.all {
+    all.extend([:tap(stop), :interrupted_drag(stop), :touch_while_scrolling(stop)])
+    all.extend([:left_arrow, :charge, :undo, :undo, :undo])
+    for to in Stop.all { all.extend([:finger_drag(stop, to), :mouse_drag(stop, to)]) }
+    for drift in [-60, 0, 60] {
+      all.extend([:swipe(stop, true, drift), :swipe(stop, false, drift)])
+    }
+  }
+
+  all
+}
 
 // Makes a gesture, and returns the price that the player chose by it. Each drag goes by way of $10.
 fn make(tab: BrowserTab, gesture: Gesture, price: Int) -> Int {
@@ -155,8 +167,10 @@ fn make(tab: BrowserTab, gesture: Gesture, price: Int) -> Int {
   }
 }
 
-test "the price that's shown is the one that was chosen and will be charged" (gestures: Gestures) {
-  set_time_limit(120s)
+test "the price that's shown is the one that was chosen and will be charged" {
+  set_time_limit(5m)
+  var gestures = all_gestures(), rng = random.new(each(1, 2, 3))
+  rng.shuffle(edit gestures)
   tab = open_on_a_phone()
   var price = 4_00, earlier = List<Int>()
   for gesture in gestures {
