@@ -7,6 +7,8 @@ import os from "node:os";
 import path from "node:path";
 import { setTimeout as sleep } from "node:timers/promises";
 
+export const sampleSave = fs.readFileSync(new URL("../../site/src/golden/night_27.json", import.meta.url), "utf8");
+
 const contentTypes = { ".html": "text/html", ".js": "text/javascript", ".svg": "image/svg+xml" };
 
 // Calls `steps` with a function that opens a page, and cleans up however they end.
@@ -17,7 +19,7 @@ export async function withChromium(steps) {
   const chromium = spawn(
     process.env.CHROME_PATH ?? "chromium",
     // Its sandbox can't start in a container, and it's shown nothing but our own page.
-    ["--headless", "--no-sandbox", "--remote-debugging-pipe", `--user-data-dir=${profile}`],
+    ["--headless", "--no-sandbox", "--disable-lcd-text", "--remote-debugging-pipe", `--user-data-dir=${profile}`],
     { stdio: ["ignore", "ignore", "ignore", "pipe", "pipe"] },
   );
   const call = connect(chromium.stdio[3], chromium.stdio[4]);
@@ -55,7 +57,8 @@ function connect(requests, replies) {
   });
 }
 
-async function openPage(call, url, { width = 1280, height = 800, hasTouch = false, save }) {
+// `highContrast` is "light" or "dark".
+async function openPage(call, url, { width = 1280, height = 800, hasTouch = false, highContrast, save }) {
   const { browserContextId } = await call("Target.createBrowserContext");
   const { targetId } = await call("Target.createTarget", { url: "about:blank", browserContextId });
   const { sessionId } = await call("Target.attachToTarget", { targetId, flatten: true });
@@ -70,13 +73,29 @@ async function openPage(call, url, { width = 1280, height = 800, hasTouch = fals
       return reply.result.value;
     },
 
+    // Waits until the page is drawn, with any fade at its end.
     drawn: () => page.run(async () => {
       await new Promise(requestAnimationFrame);
+      for (const animation of document.getAnimations()) {
+        if (animation.effect.getComputedTiming().endTime < Infinity) animation.finish();
+      }
+
       await new Promise(requestAnimationFrame);
     }),
 
     resize: (width, height) =>
       page.send("Emulation.setDeviceMetricsOverride", { width, height, deviceScaleFactor: 1, mobile: false }),
+
+    // Turns on a high contrast theme, or turns it off if there's none. The acts are kept still.
+    async setHighContrast(theme) {
+      await page.send("Emulation.setEmulatedMedia", {
+        features: [
+          { name: "forced-colors", value: theme ? "active" : "none" },
+          { name: "prefers-color-scheme", value: theme ?? "light" },
+          { name: "prefers-reduced-motion", value: "reduce" },
+        ],
+      });
+    },
 
     // Presses the first button whose name has these words.
     async press(words) {
@@ -90,6 +109,7 @@ async function openPage(call, url, { width = 1280, height = 800, hasTouch = fals
 
   await page.resize(width, height);
   await page.send("Emulation.setTouchEmulationEnabled", { enabled: hasTouch });
+  await page.setHighContrast(highContrast);
   await page.send("Page.enable");
   if (save) {
     const source = `localStorage.setItem("circus", ${JSON.stringify(save)})`;
