@@ -60,3 +60,13 @@ main { max-width: 80rem; margin: 0 auto; padding: 0.75rem 1rem }
 .tour-3 { --tour: #2f8196 }
 .tour-4 { --tour: #33588f }
 .tour-5 { --tour: #392f66 }
+
+/* High contrast puts the theme's colors in place of ours, except in drawings and on whatever is
+   marked as current. It also drops backgrounds, so a sheet that shows something by one has rules
+   of its own for this. */
+@media (forced-colors: active) {
+  [role="tab"][aria-selected="true"] { color: HighlightText }
+
+  /* The theme has a color for these already, and some of them carry a price. */
+  button:disabled { opacity: 1 }
+}

@@ -50,3 +50,10 @@ small { align-self: start; color: var(--faint); font-size: 0.68rem }
   li { padding-inline: 0.15rem; font-size: 0.64rem }
   small { font-size: 0.6rem }
 }
+
+@media (forced-colors: active) {
+  .dot { forced-color-adjust: none; border-color: CanvasText; background: Canvas }
+  .played .dot { border-color: GrayText; background: GrayText }
+  [aria-current="step"] .dot { border-color: Canvas; background: Highlight; box-shadow: 0 0 0 4px Highlight }
+  [aria-current="step"] b { text-decoration: underline }
+}

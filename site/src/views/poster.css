@@ -56,3 +56,8 @@ dt, dd { margin: 0; color: inherit; font: inherit; font-variant-numeric: tabular
   .number, .cast, .share { grid-row: 1 / 3 }
   .recast { grid-area: 2 / 2; justify-self: start; line-height: 1.2 }
 }
+
+@media (forced-colors: active) {
+  button[aria-current="true"] { background: Highlight }
+  .poster [aria-current="true"] span { color: HighlightText }
+}

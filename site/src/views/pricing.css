@@ -15,3 +15,10 @@ dl div { display: flex; justify-content: space-between; padding: 0.3rem 0; borde
 dt, dd { margin: 0; color: inherit; font: inherit }
 dd { font-weight: 700; font-variant-numeric: tabular-nums }
 p { margin: 0; color: var(--faint); font-size: 0.8rem }
+
+@media (forced-colors: active) {
+  polygon { fill: Canvas; stroke: CanvasText }
+  line { stroke: Highlight }
+  circle { fill: Highlight }
+  text { fill: CanvasText }
+}

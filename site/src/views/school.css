@@ -21,7 +21,7 @@ li {
 }
 
 .known .skill { font-weight: 700 }
-.level { color: #e3d5b4; white-space: nowrap }
+.level { color: #c9b488; white-space: nowrap }
 .earned { color: #c7820a }
 .hint { display: flex; flex-wrap: wrap; gap: 0 0.45rem; color: var(--faint); font-size: 0.72rem; line-height: 1.15 }
 .covers { color: var(--green); font-weight: 700 }

@@ -46,7 +46,7 @@ view Lesson(who: Performer, skill: Skill) {
   <li class={skill.name} class.known={@level > 0}>
     <span class="skill">{skill.label}</span>
     <span class="level" role="img" aria-label={@level.with_noun("star", "stars")}>
-      <span class="earned">{stars(@level)}</span> {stars(top_level - @level)}
+      <span class="earned">{stars(@level)}</span> {"☆".repeat(top_level - @level)}
     </span>
     if Level.of(@level + 1) is some(next) {
       <Hint prospect={prospect(game.circus.troupe, game.circus.bill, who, skill, next)}/>

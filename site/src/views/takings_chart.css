@@ -16,3 +16,12 @@ circle { fill: var(--costume) }
 .kept-key::before { background: var(--tour) }
 .refunded-key::before { background: #e8705f }
 .absent-key::before { border-radius: 50%; background: var(--costume) }
+
+/* The colors stay, since the key goes by them, and an edge sets each off from any theme. */
+@media (forced-colors: active) {
+  .amounts { background: Canvas }
+  line { stroke: GrayText }
+  text { fill: CanvasText }
+  rect, circle { stroke: CanvasText }
+  .key span::before { forced-color-adjust: none; outline: 1px solid CanvasText }
+}

@@ -18,3 +18,9 @@
   :global(.training tr:has([aria-expanded])) { padding-block: 0 }
   :global(.training tr:has([aria-expanded="false"]) .detail) { display: none }
 }
+
+@media (forced-colors: active) {
+  .track { forced-color-adjust: none; border: 1px solid CanvasText; background: Canvas }
+  .earned { outline: 1px solid CanvasText }
+  .mark { background: CanvasText; outline: 1px solid Canvas }
+}
