@@ -1,5 +1,5 @@
-import test_tabs { css }
-import ../driving { open_game }
+import test_tabs { BrowserTab, css }
+import ../driving { open_game, open_old_save }
 import ../rules/circus { Circus }
 import ../rules/good_game
 import ../rules/payoff { payoffs }
@@ -41,4 +41,33 @@ test "every one of a great many lessons has a short row" {
   expect Set.of(tab.texts(css(".lesson"))).size == 52
   expect tab.bounding_box(css(".training tbody")).height <= 52.0 * 48.0
   expect not tab.overflows_horizontally(css(".training td"))
+}
+
+const odile = ".training tbody tr:nth-child(1 of :has(.odile))"
+
+fn shows_odiles_tours(tab: BrowserTab) -> Bool {
+  tab.has_text(
+    css(odile),
+    "Tour 1: $0.00 Tour 2: $0.00 Tour 3: $1,477.33 Tour 4: $2,817.34 Tour 5: $2,067.71",
+  )
+}
+
+test "on a phone, an unfolded row says what the lesson earned on each tour" {
+  tab = open_old_save(has_touch: true)
+  tab.resize(390, 844)
+  tab.tap("Box office")
+  expect not shows_odiles_tours(tab)
+  tab.tap(css(".folding", showing: "Odile, 3rd star in balance"))
+  expect shows_odiles_tours(tab)
+  tab.tap(css("{odile} .track"))
+  expect shows_odiles_tours(tab)
+}
+
+test "on a tablet, a tap on a lesson's bar says what it earned on each tour" {
+  tab = open_old_save(has_touch: true)
+  tab.resize(820, 1180)
+  tab.tap("Box office")
+  expect not shows_odiles_tours(tab)
+  tab.tap(css("{odile} .track"))
+  expect shows_odiles_tours(tab)
 }
