@@ -9,6 +9,7 @@ const games = [
     presses: [
       ...screens,
       "How to play", "On with the show",
+      "Lessons", "Teach Mabel strength", "Teach Mabel magic", "Box office",
       "New acts", "Buy the juggling clubs", "Put Club Passing", "Drop Barrel Walk",
       "Set out on tour", "Print the posters",
     ],
