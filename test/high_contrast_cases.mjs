@@ -5,13 +5,15 @@ import { test } from "node:test";
 import { sampleSave, withChromium } from "./support/chromium.mjs";
 import { colorsIn, contrast, legibility, shapeContrast, textContrast } from "./support/colors.mjs";
 
-// The colors in each element that matches, or just where its words are.
+// The colors in each match that shows, or just where its words are.
 async function look(page, selector, { atWords = false } = {}) {
-  const boxes = await page.run((selector, atWords) => [...document.querySelectorAll(selector)].map(element => {
-    const words = new Range();
-    words.selectNodeContents(element);
-    return (atWords ? words : element).getBoundingClientRect().toJSON();
-  }), selector, atWords);
+  const boxes = await page.run((selector, atWords) => {
+    return [...document.querySelectorAll(selector)].filter(it => it.checkVisibility()).map(element => {
+      const words = new Range();
+      words.selectNodeContents(element);
+      return (atWords ? words : element).getBoundingClientRect().toJSON();
+    });
+  }, selector, atWords);
   assert.notEqual(boxes.length, 0, `nothing matches ${selector}`);
   return colorsIn(page, boxes);
 }

@@ -103,7 +103,7 @@ test "the help explains light duty, and how to choose by the figures" {
 
 test "no tooltip is only for people with a mouse" {
   // A disabled button's tip and a night's only repeat what's written elsewhere on their screens.
-  excused = "button, .night, [tabindex='0'], [data-tip][tabindex='0'] *"
+  excused = "button, button[data-tip] *, .night"
   tab = open_game(good_game.after_nights(8))
   for screen in Screen.all {
     tab.click(screen.label)

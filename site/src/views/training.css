@@ -1,19 +1,25 @@
 .lesson, .repayment { display: flex; align-items: center; gap: 0.5rem }
 .lesson { font-weight: 600 }
-.repayment { flex-wrap: wrap; color: var(--faint); font-size: 0.8rem }
+.repayment { color: var(--faint); font-size: 0.8rem }
+button.repayment { width: 100%; min-height: 2rem; white-space: nowrap }
+button.repayment :global(svg) { margin-inline-start: auto }
 .gain { color: var(--green) }
 .loss { color: var(--red) }
 
-.track { position: relative; display: flex; width: 10rem; height: 0.7rem; background: #eadbb8 }
+.track { position: relative; display: flex; width: 8.25rem; height: 0.7rem; background: #eadbb8 }
 .earned { background: var(--tour) }
 .mark { position: absolute; inset-block: -0.2rem; width: 2px; background: var(--red) }
 
-.folding { display: none }
+.tours { margin: 0.25rem 0; padding: 0; list-style: none; font-size: 0.8rem; font-variant-numeric: tabular-nums }
+.tours li { margin: 0; padding-inline-start: 0.4rem; border-inline-start: 0.5rem solid var(--tour) }
+
+.folding, .in-card { display: none }
 
 /* This is the width at which the data table turns its rows into cards. */
 @media (width <= 48rem) {
   .whole-row { display: none }
   .folding { display: flex; justify-content: start; gap: 0.25rem; width: 100%; min-height: 2.5rem; font-size: 0.85rem }
+  .in-card { display: flex; flex-wrap: wrap }
   .folding small { display: block; color: var(--faint); font-weight: 400 }
   :global(.training tr:has([aria-expanded])) { padding-block: 0 }
   :global(.training tr:has([aria-expanded="false"]) .detail) { display: none }
@@ -23,4 +29,5 @@
   .track { forced-color-adjust: none; border: 1px solid CanvasText; background: Canvas }
   .earned { outline: 1px solid CanvasText }
   .mark { background: CanvasText; outline: 1px solid Canvas }
+  .tours li { forced-color-adjust: none; color: CanvasText }
 }

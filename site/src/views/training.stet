@@ -1,5 +1,6 @@
 // A row for each lesson, with what it cost and what it has earned. On a phone a row is folded to
-// its name, verdict and profit, and a tap unfolds the rest.
+// its name, verdict and profit, and a tap unfolds the rest. On a wider screen, only the amounts
+// behind its bar are folded away.
 import fields
 import icons { Icon }
 import extra/data_table
@@ -68,7 +69,11 @@ pub view Training(payoffs: [Payoff]) {
         "profit" => <b class={if row.profit < 0 { "loss" } else { "gain" }}>
           {money(row.profit)}
         </b>
-        else => <Repayment payoff={payoff}/>
+        else => <Repayment
+          payoff={payoff}
+          is_unfolded={@unfolded.has(row.name)}
+          on.toggle={toggle(row.name)}
+        />
       }
     }
   </data_table.Table>
@@ -95,28 +100,51 @@ view Heading(payoff: Payoff, name: Str, is_unfolded: Bool, on.toggle) {
   </button>
 }
 
+view Repayment(payoff: Payoff, is_unfolded: Bool, on.toggle) {
+  live earnings = earnings_by_tour(payoff)
+
+  <button
+    class="repayment whole-row plain"
+    aria-expanded={is_unfolded}
+    data-tip={@earnings.join(", ")}
+    on.click={on.toggle()}
+  >
+    <Bar payoff={payoff}/>
+    {verdict_words(payoff.verdict)}
+    <Icon name={if is_unfolded { icons.chevron_down } else { icons.chevron_right }}/>
+  </button>
+
+  if is_unfolded {
+    // On a phone it's the name that folds the row, and a tap on the bar mustn't hide the amounts.
+    <span class="repayment in-card"><Bar payoff={payoff}/> {verdict_words(payoff.verdict)}</span>
+    <ul class="tours">
+      for i, line in @earnings key i { <li class="tour-{i + 1}">{line}</li> }
+    </ul>
+  }
+}
+
 // The tours' earnings are laid end to end, and a mark shows where they pass the fee.
-view Repayment(payoff: Payoff) {
+view Bar(payoff: Payoff) {
   live fee = payoff.lesson.fee()
-  live earnings =
-    List.filled_by(payoff.by_tour.size, i => "Tour {i + 1}: {money(payoff.by_tour[i])}")
-  live summary = if @earnings.is_empty() { "Nothing earned yet" } else { @earnings.join(", ") }
+  live earnings = earnings_by_tour(payoff)
 
   fn percent(cents: Int) -> F64 { F64(cents * 100) / F64(max(payoff.credit.earned(), @fee)) }
 
-  <span class="repayment">
-    <span class="track" role="img" tabindex="0" aria-label={@summary} data-tip={@summary}>
-      for i, earned in payoff.by_tour key i {
-        <span
-          class="earned tour-{i + 1}"
-          style.width="{percent(earned)}%"
-          data-tip={@earnings[i]}
-        ></span>
-      }
-      <span class="mark" style.left="{percent(@fee)}%"></span>
-    </span>
-    {verdict_words(payoff.verdict)}
+  <span class="track" role="img" aria-label={@earnings.join(", ")}>
+    for i, earned in payoff.by_tour key i {
+      <span
+        class="earned tour-{i + 1}"
+        style.width="{percent(earned)}%"
+        data-tip={@earnings[i]}
+      ></span>
+    }
+    <span class="mark" style.left="{percent(@fee)}%"></span>
   </span>
+}
+
+fn earnings_by_tour(payoff: Payoff) -> List<Text> {
+  if payoff.by_tour.is_empty() { return ["Nothing earned yet"] }
+  List.filled_by(payoff.by_tour.size, i => "Tour {i + 1}: {money(payoff.by_tour[i])}")
 }
 
 table verdict_words(verdict: Verdict) -> Text {

@@ -20,8 +20,17 @@ test "on a phone, a row has its name, verdict and profit, and unfolds to show th
   second = "Mabel, 2nd star in strength Not paid off"
   expect tab.texts(cells) == [first, "−$23.04", second, "−$441.33"]
   tab.click(first)
-  expect tab.texts(cells)
-    == [first, "$150", "$2.88", "$124.08", "3", "−$23.04", "Not paid off", second, "−$441.33"]
+  expect tab.texts(cells) == [
+    first,
+    "$150",
+    "$2.88",
+    "$124.08",
+    "3",
+    "−$23.04",
+    "Not paid off Tour 1: $126.96",
+    second,
+    "−$441.33",
+  ]
   tab.press("enter")
   expect tab.texts(cells) == [first, "−$23.04", second, "−$441.33"]
 
@@ -46,10 +55,9 @@ test "every one of a great many lessons has a short row" {
 const odile = ".training tbody tr:nth-child(1 of :has(.odile))"
 
 fn shows_odiles_tours(tab: BrowserTab) -> Bool {
-  tab.has_text(
-    css(odile),
-    "Tour 1: $0.00 Tour 2: $0.00 Tour 3: $1,477.33 Tour 4: $2,817.34 Tour 5: $2,067.71",
-  )
+  tab.texts(css("{odile} li")) == [
+    "Tour 1: $0.00", "Tour 2: $0.00", "Tour 3: $1,477.33", "Tour 4: $2,817.34", "Tour 5: $2,067.71",
+  ]
 }
 
 test "on a phone, an unfolded row says what the lesson earned on each tour" {
@@ -70,4 +78,6 @@ test "on a tablet, a tap on a lesson's bar says what it earned on each tour" {
   expect not shows_odiles_tours(tab)
   tab.tap(css("{odile} .track"))
   expect shows_odiles_tours(tab)
+  tab.tap(css("{odile} .track"))
+  expect not shows_odiles_tours(tab)
 }
