@@ -9,6 +9,7 @@ import ../rules/bill { Bill }
 import ../rules/casting { best_cast }
 import ../rules/cover { shortage }
 import ../words { excuse, explain, money, price_tag, requirement }
+import ./refusals { explain_on_tap }
 
 // The acts of the first bill are only listed once they've been dropped.
 live first_acts = Bill().acts
@@ -56,6 +57,7 @@ view Offer(act: Act, on.choose) {
         aria-label="Put {act.title} on the bill"
         data-tip={refusal.map(excuse)}
         disabled={refusal is not none}
+        on.pointerup={explain_on_tap(event, refusal)}
         on.click={on.choose()}
       >
         "Put on the bill"
@@ -65,6 +67,7 @@ view Offer(act: Act, on.choose) {
       <button
         data-tip={refusal.map(excuse)}
         disabled={refusal is not none}
+        on.pointerup={explain_on_tap(event, refusal)}
         on.click={game.buy(@apparatus)}
       >
         "Buy the {@apparatus.label}, {price_tag(@apparatus.price)}"

@@ -5,6 +5,7 @@ import ../rules/lessons { fee, lessons_per_winter }
 import ../rules/prospects { Prospect, prospect }
 import ../rules/troupe { Level, Performer, Skill, top_level }
 import ../words { excuse, listed, money, price_tag, stars }
+import ./refusals { explain_on_tap }
 
 pub view School() {
   <p class="lead">
@@ -55,6 +56,7 @@ view Lesson(who: Performer, skill: Skill) {
         aria-label="Teach {who.label} {skill.name} for {price_tag(fee(who, skill, next))}"
         data-tip={@refusal.map(excuse)}
         disabled={@refusal is not none}
+        on.pointerup={explain_on_tap(event, @refusal)}
         on.click={game.teach(who, skill)}
       >
         {price_tag(fee(who, skill, next))}

@@ -57,3 +57,16 @@ test "Undo doesn't erase what another tab has bought" {
   second.click("Teach Pip magic for $150")
   expect first.is_disabled("Undo") and standing(first)[0] == "$400.00"
 }
+
+test "a tap on a lesson that can't be bought says why, and a tap on one that can just buys it" {
+  tab = open_game(Circus(1), has_touch: true)
+  tab.tap("Lessons")
+  tab.tap("Teach Mabel strength for $150")
+  expect standing(tab)[0] == "$550.00" and tab.count(css(".toast")) == 0
+
+  // A test can't aim at a disabled button, so this aims at the end of its row.
+  row = css(".kofi .juggling")
+  tab.finger_down(row, tab.bounding_box(row).width - 20.0, tab.bounding_box(row).height / 2.0)
+  tab.finger_up()
+  expect standing(tab)[0] == "$550.00" and tab.has_text(css(".toast"), "There isn't enough cash.")
+}
