@@ -1,7 +1,7 @@
 // The casting proofs stop at the Show. These check that the page draws that same cast.
 import json
 import test_tabs { BrowserTab, css, open_tab }
-import ../driving { in_the_ring, note, open_game, saved, set_out }
+import ../driving { in_the_ring, note, open_game, open_old_save, saved, set_out }
 import ../rules/circus { Circus }
 import ../rules/good_game
 import ../rules/troupe { Performer, Skill }
@@ -101,4 +101,21 @@ test "the stage manager worries until the last act is covered" {
   tab.click("Night off for Bruno")
   expect note(tab)
     == "Suppose we had to do without Bruno. I've recast 4 acts, and the whole show goes on."
+}
+
+test "on a tablet on its side, all four parts of The Ring of Steel are inside the ring" {
+  tab = open_old_save(has_touch: each(false, true))
+  tab.resize(1024, 768)
+  tab.click(css(".poster button", showing: "The Ring of Steel"))
+  expect tab.texts(css("figcaption li")) == [
+    "Bruno Driver Strength ★★★",
+    "Odile Rim walker Balance ★★★",
+    "Kofi in for Suki Spinner Tumbling ★★",
+    "Mabel Flyer Aerial ★★",
+  ]
+  ring = tab.bounding_box(css(".ring"))
+  for part in tab.bounding_boxes(css("figcaption li")) {
+    expect part.x >= ring.x and part.x + part.width <= ring.x + ring.width
+    expect part.y + part.height <= ring.y + ring.height
+  }
 }
