@@ -31,7 +31,18 @@ h1, h2, h3 { font-family: var(--font-heading); font-weight: 700 }
 main { max-width: 80rem; margin: 0 auto; padding: 0.75rem 1rem }
 
 [role="tablist"] { gap: 0 1.5rem; margin: 0 }
-[role="tab"] { min-height: 2.3rem; font-family: var(--font-heading); font-size: 1rem; font-weight: 700 }
+
+/* Where the names don't fit on one line, each takes two, so that the space between them stays. */
+[role="tab"] {
+  flex-shrink: 1;
+  min-height: 2.3rem;
+  font-family: var(--font-heading);
+  font-size: 1rem;
+  font-weight: 700;
+  line-height: 1.15;
+  white-space: normal;
+}
+
 [role="tab"][aria-selected="true"] { color: var(--red) }
 [role="tabpanel"] { margin: 0; padding-top: 0.75rem }
 
@@ -41,7 +52,7 @@ main { max-width: 80rem; margin: 0 auto; padding: 0.75rem 1rem }
 .sheet { padding: 0.75rem; border: 1px solid var(--rule); border-radius: 0.6rem; background: var(--sheet) }
 
 @media (width < 36rem) {
-  [role="tablist"] { justify-content: space-between; gap: 0 }
+  [role="tablist"] { justify-content: space-between; gap: 0.75rem }
   [role="tab"] { padding-inline: 0; font-size: 0.74rem }
 }
 

@@ -30,6 +30,7 @@
 
 figcaption {
   display: flex;
+  flex-wrap: wrap;
   align-items: center;
   gap: 0.25rem 1.25rem;
   min-height: 3.8rem;
@@ -40,7 +41,8 @@ figcaption {
   font-size: 0.875rem;
 }
 
-h2 { margin: 0 auto 0 0; color: var(--gold); font-size: 1.15rem; line-height: 1.1 }
+/* The cast only goes under the title when there's no room beside its longest word. */
+h2 { flex: 1 1 min-content; margin: 0; color: var(--gold); font-size: 1.15rem; line-height: 1.1 }
 p { max-width: 32rem; margin: 0 }
 ul { display: flex; flex-wrap: wrap; flex: none; max-width: 100%; gap: 0.25rem 1.25rem; margin: 0; padding: 0; list-style: none }
 li { --portrait: 2.3rem; display: flex; align-items: center; gap: 0.4rem; margin: 0; line-height: 1.2 }
@@ -51,6 +53,6 @@ small { display: block; color: #c9c0dd; font-size: 0.72rem }
   .big-top { grid-template: "ring" "company" "poster" / minmax(0, 1fr) }
   .on-tour { grid-template: "ring" "figures" "company" "poster" / minmax(0, 1fr) }
   .ring :global(.tent) { height: auto; max-height: 24rem }
-  figcaption { flex-wrap: wrap; align-content: start; min-height: 5.5rem }
-  h2 { width: 100%; padding-block: 0.2rem }
+  figcaption { align-content: start; min-height: 5.5rem }
+  h2 { flex-basis: 100%; padding-block: 0.2rem }
 }

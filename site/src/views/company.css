@@ -63,6 +63,11 @@ button { flex: 1; flex-direction: column; gap: 0; padding: 0.2rem; line-height: 
   li { --portrait: 2.2rem }
 }
 
+/* A touch screen has larger type, which needs some of the portrait's room. */
+@media (pointer: coarse) {
+  li { --portrait: 2.2rem }
+}
+
 @media (width < 28rem) {
   .company { grid-template-columns: repeat(2, minmax(0, 1fr)) }
 }

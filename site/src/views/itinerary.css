@@ -10,16 +10,17 @@ hgroup { display: block }
 h2 { margin: 0; font-size: 1.25rem; line-height: 1.2 }
 p { margin: 0; color: var(--faint); font-size: 0.82rem; line-height: 1.3 }
 .taste { color: var(--green); font-weight: 600 }
-.buttons { display: flex; gap: 0.5rem }
+.buttons { display: flex; flex-wrap: wrap; gap: 0.5rem }
 .buttons button { min-height: 2.6rem; font-weight: 600 }
 
-ol { display: grid; grid-template-columns: repeat(6, minmax(0, 1fr)); margin: 0; padding: 0; list-style: none }
+ol { display: grid; grid-template-columns: repeat(6, 1fr); margin: 0; padding: 0; list-style: none }
 
 li {
   display: grid;
   grid-template-rows: 1.7rem auto 1fr;
   place-items: center;
   margin: 0;
+  padding-inline: 0.15rem;
   background: repeating-linear-gradient(to right, #b89a63 0 4px, transparent 0 8px) 0 0.8rem / 100% 2px no-repeat;
   font-size: 0.75rem;
   line-height: 1.2;
@@ -47,8 +48,12 @@ small { align-self: start; color: var(--faint); font-size: 0.68rem }
 
   /* A long name takes the room that a short one leaves. */
   ol { grid-template-columns: repeat(6, auto) }
-  li { padding-inline: 0.15rem; font-size: 0.64rem }
+  li { font-size: min(0.64rem, 3vw) }
   small { font-size: 0.6rem }
+}
+
+@media (width < 24rem) {
+  .buttons button { padding-inline: 0.4rem; font-size: 0.875rem }
 }
 
 @media (forced-colors: active) {

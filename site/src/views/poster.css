@@ -57,6 +57,10 @@ dt, dd { margin: 0; color: inherit; font: inherit; font-variant-numeric: tabular
   .recast { grid-area: 2 / 2; justify-self: start; line-height: 1.2 }
 }
 
+@media (width < 22rem) {
+  .poster { padding-inline: 0.2rem }
+}
+
 @media (forced-colors: active) {
   button[aria-current="true"] { background: Highlight }
   .poster [aria-current="true"] span { color: HighlightText }

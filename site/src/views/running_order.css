@@ -29,7 +29,7 @@ small { color: var(--faint); font-size: 0.76rem }
 .tag { padding: 0 0.45rem; border-radius: 1rem; background: #fbe3a4; font-size: 0.72rem; font-weight: 600 }
 .favorite { background: #d5ecd9; color: #14563d }
 .dull { background: #f8d7d0; color: #8f1c21 }
-.vital { grid-area: vital; display: flex; gap: 0.1rem }
+.vital { grid-area: vital; display: flex; flex-wrap: wrap; justify-content: end; gap: 0.1rem }
 .covered { color: var(--green); font-weight: 600 }
 .share { grid-area: share; font-variant-numeric: tabular-nums; text-align: end }
 

@@ -20,6 +20,7 @@ button.repayment :global(svg) { margin-inline-start: auto }
   .whole-row { display: none }
   .folding { display: flex; justify-content: start; gap: 0.25rem; width: 100%; min-height: 2.5rem; font-size: 0.85rem }
   .in-card { display: flex; flex-wrap: wrap }
+  .in-card .track { flex: 0 1 10rem; width: auto }
   .folding small { display: block; color: var(--faint); font-weight: 400 }
   :global(.training tr:has([aria-expanded])) { padding-block: 0 }
   :global(.training tr:has([aria-expanded="false"]) .detail) { display: none }
