@@ -14,10 +14,11 @@ have five tours of six nights in which to take as much money as you can.
 The game is saved in the browser. It's written in Stet, whose pages are experimental, and it has only
 been tried in Chromium.
 
-    stet run --watch    # serves it at http://127.0.0.1:8080, with Node 22.15 or later
-    stet test           # runs the tests, some of them in Chromium
-    stet prove          # proves the claims
-    stet release        # writes the site to site/dist
+    stet run --watch       # serves it at http://127.0.0.1:8080, with Node 22.15 or later
+    stet test              # runs the tests, some of them in Chromium
+    stet test --scripts    # also runs those in test/, with `chromium` from PATH or CHROME_PATH
+    stet prove             # proves the claims
+    stet release           # writes the site to site/dist
 
 ## Light duty
 
@@ -66,6 +67,16 @@ lessons share all of it. They go by the parts as they're given above, in an old 
 - Every split is in whole cents and loses none, and each part is within a cent of its proportion.
 - A lesson is "Not toured yet" until a show has been given since it was bought. It has paid off on
   the first tour by whose end it had earned its own fee.
+
+## What the screen shows
+
+- Unless the slider is being held, the price and the forecast are for the price that will be charged.
+  A tap or a drag sets it, as one step to undo. A touch that scrolls the page, or is interrupted, doesn't.
+- What the page tells somebody with a mouse and ordinary colors can also be read by touch, and in high
+  contrast. A tap on a lesson, an apparatus or an act that can't be had says why, and the ledger has
+  what the chart's tooltips say.
+- From 320 pixels wide upward, every caption and button can be read whole, and the page never scrolls
+  sideways. Only the box office's chart and its two tables do, inside their own boxes.
 
 ## The rules that it keeps
 
@@ -189,6 +200,11 @@ These are **only tested:**
   and star power is tested against a plain count. Adding up the ledger to make the score, and the rank.
 - Saving, Undo and two tabs at once. A real save is kept in site/src/golden, and has to go on giving
   the same ledger.
+- That the price shown is the one charged, after taps, drags, swipes, keys and Undo in shuffled orders.
+- The rest of "What the screen shows". The scripts in test/ take two games through every screen and
+  dialog. They measure the words' contrast in a light theme and a dark one, tap whatever has a tooltip,
+  and look for words that don't fit at the tightest width of each layout. Touch and high contrast are
+  Chromium's emulations, and not a real phone or Windows, and the fonts are those of the machine.
 - All else that the page draws and says. The pictures and their movements were checked by eye, apart
   from who is in them.
 
@@ -207,6 +223,12 @@ The brief leaves these open.
   lacks that star too, so that no night's gain is less than nothing.
 - On a phone, a lesson's row has its name, verdict and profit, and a tap unfolds the rest. The chart
   opens on the latest night's tour, and goes back there after each show.
+- An unfolded lesson lists what it earned on each tour. On a wider screen, pressing its bar unfolds that.
+- A finger that sets off from the slider more up or down than sideways is scrolling, wherever it goes
+  next. One that sets off sideways is dragging.
+- A star that hasn't been learned is hollow. In high contrast the pictures, bars and dots keep their
+  colors, since the chart's key goes by them, and a performer's risk is a figure with no bar under it.
+- Where the tabs' names don't fit on one line, they take two.
 - On a phone, a night in the ledger has its town and takings, and a tap unfolds the rest. On a screen
   that's wider, but too narrow for the whole ledger, the takings stay in view as it scrolls.
 - Half a dollar of tomorrow's figure is rounded up. A button that would change nothing says "±$0", and
@@ -234,6 +256,9 @@ The brief leaves these open.
 | starting_over.stet | The question that comes before a new game |
 | views/ | The screens, each with its styles |
 | art/ | The tent, the performers and the 25 acts, in SVG |
+
+The scripts in test/ drive the built site for what a page test can't do, such as turn on high contrast.
+A new screen or dialog goes in test/support/scenes.mjs, so that they look at it too.
 
 A save holds what went into each night, and its show is worked out again from that. So a change to a
 draw or a formula also changes the ledger of a game that's already saved, though not its cash.
