@@ -24,6 +24,16 @@ function findWords() {
   return found;
 }
 
+// In the page: each icon that isn't covered, and each button that's only a pattern.
+function findIcons() {
+  return [...document.querySelectorAll("button > svg, button:empty")].flatMap(icon => {
+    const button = icon.closest("button");
+    const box = icon.getBoundingClientRect();
+    const isOnTop = button.contains(document.elementFromPoint(box.x + box.width / 2, box.y + box.height / 2));
+    return isOnTop ? [{ name: button.ariaLabel ?? button.textContent, box: box.toJSON() }] : [];
+  });
+}
+
 // In the page: each thing that has only its paint to speak for it. That's a shape in a chart, an
 // empty box such as a dot or a bar, or a choice that's marked as the current one or not.
 function findMarks() {
@@ -77,6 +87,11 @@ await withChromium(open => visitEveryScene(open, { height: 2000 }, async (page, 
     assert(words.length >= 3, `${scene} has no words`);
     for (const [i, colors] of (await colorsIn(page, words.map(it => it.box))).entries()) {
       if (legibility(colors) < textContrast) faults.add(`${theme}: "${words[i].text}" can't be read`);
+    }
+
+    const icons = await page.run(findIcons);
+    for (const [i, colors] of (await colorsIn(page, icons.map(it => it.box))).entries()) {
+      if (legibility(colors) < shapeContrast) faults.add(`${theme}: the icon of "${icons[i].name}" can't be seen`);
     }
 
     const marks = await page.run(findMarks);
