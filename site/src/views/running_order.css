@@ -40,3 +40,8 @@ small { color: var(--faint); font-size: 0.76rem }
 @media (width < 40rem) {
   .entry { grid-template: "title vital share" "tags tags tags" / 1fr auto 3rem; padding-block: 0.3rem }
 }
+
+/* A handle keeps the page's own color in high contrast, which would be lost in a dark theme. */
+@media (forced-colors: active) {
+  .order :global(.sortable-handle) { color: CanvasText; outline-color: Highlight }
+}
