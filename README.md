@@ -78,6 +78,13 @@ lessons share all of it. They go by the parts as they're given above, in an old 
 - From 320 pixels wide upward, every caption and button can be read whole, and the page never scrolls
   sideways. Only the box office's chart and its two tables do, inside their own boxes.
 
+## Limits
+
+- Undo keeps the last 1,000 steps, and each arrow key on the price is one.
+- A browser that's killed can lose its last minute of play.
+- A lesson's "Covers 2 acts" counts the billed acts that could then do without somebody who's now vital
+  to them, even if somebody else still is.
+
 ## The rules that it keeps
 
 These are **proved,** for every troupe, bill and choice of who is off or on light duty. The proofs
