@@ -32,6 +32,14 @@ pub fn set_out(tab: BrowserTab) {
   tab.click("Print the posters")
 }
 
+// A test can't aim at a disabled button, so this aims at its place in the box that holds it.
+pub fn tap_disabled_button(tab: BrowserTab, selector: Str) {
+  (box, button) = (tab.bounding_box(css(selector)), tab.bounding_box(css("{selector} button")))
+  (x, y) = (button.x + button.width / 2.0, button.y + button.height / 2.0)
+  tab.finger_down(css(selector), x - box.x, y - box.y)
+  tab.finger_up()
+}
+
 // Cash, fame and takings.
 pub fn standing(tab: BrowserTab) -> List<Text> {
   tab.texts(css(".masthead :is(.cash, .fame, .takings)"))

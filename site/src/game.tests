@@ -217,3 +217,20 @@ test "no control changes a circus until the player has seen it, and then each on
   use_control(tab, control)
   expect saved(tab) != elsewhere
 }
+
+test "Undo keeps the last 1,000 steps, and each arrow key on the price is one" {
+  set_time_limit(5m)
+  (presses, cash) = each((999, "$700.00"), (1000, "$550.00"))
+  tab = open_game(Circus(1))
+  tab.click("Lessons")
+  tab.click("Teach Mabel juggling for $150")
+  tab.click("The bill")
+  tab.focus("Ticket price")
+  for press in 0..presses {
+    tab.press(if press % 2 == 0 { "right" } else { "left" })
+  }
+
+  for _ in 0..1000 { tab.click("Undo") }
+  expect tab.is_disabled("Undo")
+  expect standing(tab)[0] == cash and tab.texts(css("output")) == ["$4.00"]
+}

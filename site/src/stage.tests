@@ -1,5 +1,7 @@
 import test_tabs { css, open_tab, wait }
-import ./driving { canceled_titles, in_the_ring, note, open_game, saved, set_out, standing }
+import ./driving {
+  canceled_titles, in_the_ring, note, on_light_duty, open_game, saved, set_out, standing, ticket,
+}
 import ./rules/absences { risk, unwell }
 
 with test_tabs
@@ -130,4 +132,25 @@ test "the more acts are canceled, the cooler the reception" {
   tab.click("Night off for {name}")
   tab.click("Skip to the takings")
   expect tab.texts(css(".receipt h2")) == [verdict]
+}
+
+test "a rehearsal outlasts a lesson and its Undo, but not a reload" {
+  tab = open_tab("/")
+  tab.click("Night off for Bruno")
+  tab.click("Light duty for Kofi")
+  first_note = note(tab)
+  expect first_note.ends_with("I've recast 2 acts, but have to cancel 4.")
+  expect ticket(tab)[1] == "$1.69"
+
+  tab.click("Lessons")
+  tab.click("Teach Mabel strength for $150")
+  tab.click("Big top")
+  expect tab.texts(css(".off header b")) == ["Bruno"] and on_light_duty(tab) == ["Kofi"]
+  expect note(tab).ends_with("I've recast 5 acts, but have to cancel 1.")
+  expect ticket(tab)[1] == "$0.28" and canceled_titles(tab) == ["Custard Pies"]
+
+  tab.click("Undo")
+  expect note(tab) == first_note and ticket(tab)[1] == "$1.69"
+  tab.reload()
+  expect tab.count(css(".off")) == 0 and on_light_duty(tab) == [] and ticket(tab)[1] == "$0.00"
 }

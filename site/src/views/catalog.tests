@@ -1,7 +1,8 @@
 import test_tabs { css, open_tab }
-import ../driving { open_game, standing, titles }
+import ../driving { open_game, standing, tap_disabled_button, titles }
 import ../rules/acts { Act, roles_of }
 import ../rules/bill { Bill }
+import ../rules/circus { Circus }
 import ../rules/good_game
 import ../rules/troupe { Performer }
 
@@ -69,4 +70,18 @@ test "no offer draws one performer in two roles" {
       expect tab.count(css(".offer.{act.name} .figure.{who.name}")) <= 1
     }
   }
+}
+
+test "a tap on an act or an apparatus that can't be had says why, and does nothing else" {
+  (act, label, reason) = each(
+    ("pyramid", "Put on the bill", "The company couldn't cast it."),
+    ("cannon", "Buy the cannon, $4,500", "There isn't enough cash."),
+  )
+  tab = open_game(Circus(1), has_touch: true)
+  tab.resize(390, 844)
+  tab.tap("New acts")
+  expect tab.texts(css(".offer.{act} button")) == [label]
+  tap_disabled_button(tab, ".offer.{act}")
+  expect tab.has_text(css(".toast"), reason) and tab.count(css("dialog")) == 0
+  expect standing(tab)[0] == "$700.00" and tab.is_disabled("Undo")
 }

@@ -1,5 +1,5 @@
 import test_tabs { css, wait }
-import ../driving { open_game, saved, set_out, standing }
+import ../driving { open_game, open_old_save, saved, set_out, standing }
 import ../rules/circus { Circus, first_cash }
 import ../rules/good_game
 import ../rules/troupe { Performer }
@@ -106,4 +106,18 @@ test "the help opens and closes" {
   expect tab.is_visible("Six performers, twelve acts") and tab.is_visible("In the box office")
   tab.click("On with the show")
   expect not tab.is_visible("Six performers, twelve acts")
+}
+
+test "a reload closes the last night's receipt, and shows the rank" {
+  tab = open_old_save()
+  for night in 27..=30 {
+    if night > 27 { tab.click("On to the next town") }
+    tab.click("Skip to the takings")
+  }
+
+  expect tab.texts(css(".receipt .total dd")) == ["$7,764.00"]
+  for rank in Rank.all { expect not tab.has_text(css("body"), rank.title) }
+  tab.reload()
+  expect tab.count(css(".receipt")) == 0 and standing(tab)[2] == "$48,015.60"
+  expect tab.texts(css(".farewell h2")) == ["A Touring Sensation"]
 }

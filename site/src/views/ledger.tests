@@ -2,7 +2,7 @@
 // make these pass: if they fail, a change has rewritten the ledgers of the games that people have.
 import json
 import test_tabs { css, open_blank_tab }
-import ../driving { note, open_game, standing }
+import ../driving { note, open_game, open_old_save, standing }
 import ../rules/circus { Circus }
 import ../rules/good_game
 import ../rules/lessons { Lesson }
@@ -177,4 +177,17 @@ test "where the ledger scrolls sideways, the takings stay in sight" with test_ta
     (tab.bounding_box(css(".ledger")), tab.bounding_box(css(".ledger td", text: "$356.70")))
   expect tab.overflows_horizontally(css(".ledger")) and tab.texts(css(".ledger tbody td")).size == 9
   expect cell.x + cell.width <= window.x + window.width
+}
+
+test "on a phone, the same nights stay unfolded when a new one comes in above them" with test_tabs {
+  tab = open_old_save()
+  tab.resize(390, 844)
+  tab.click("Box office")
+  tab.click("24. Grand Spa")
+  tab.click("26. Milestone")
+  tab.click("Skip to the takings")
+  tab.click("On to the next town")
+  expect tab.texts(css(".ledger tbody td"))[..3]
+    == ["27. Kingsmarket", "$5,074.89", "26. Milestone"]
+  expect tab.texts(css(".ledger [aria-expanded='true']")) == ["26. Milestone", "24. Grand Spa"]
 }

@@ -1,5 +1,5 @@
 import test_tabs { css, open_tab }
-import ../driving { canceled_titles, open_game, set_out, standing }
+import ../driving { canceled_titles, open_game, set_out, standing, tap_disabled_button }
 import ../rules/circus { Circus }
 
 with test_tabs
@@ -63,10 +63,22 @@ test "a tap on a lesson that can't be bought says why, and a tap on one that can
   tab.tap("Lessons")
   tab.tap("Teach Mabel strength for $150")
   expect standing(tab)[0] == "$550.00" and tab.count(css(".toast")) == 0
-
-  // A test can't aim at a disabled button, so this aims at the end of its row.
-  row = css(".kofi .juggling")
-  tab.finger_down(row, tab.bounding_box(row).width - 20.0, tab.bounding_box(row).height / 2.0)
-  tab.finger_up()
+  tap_disabled_button(tab, ".kofi .juggling")
   expect standing(tab)[0] == "$550.00" and tab.has_text(css(".toast"), "There isn't enough cash.")
+}
+
+test "a lesson covers an act that it frees of one vital person, even if another is left" {
+  tab = open_tab("/")
+  tab.click("The bill")
+  for act in ["pies", "tug"] {
+    expect tab.attribute(css(".entry.{act} .vital"), "aria-label")
+      == some("Can't do without Bruno and Pip")
+  }
+
+  tab.click("Lessons")
+  expect tab.texts(css(".mabel .clowning .covers")) == ["Covers 2 acts"]
+  tab.click("Teach Mabel clowning for $150")
+  tab.click("The bill")
+  expect tab.texts(css(".entry.pies .vital")) == ["Covered"]
+  expect tab.attribute(css(".entry.tug .vital"), "aria-label") == some("Can't do without Bruno")
 }

@@ -1,5 +1,5 @@
-import test_tabs { BrowserTab, css }
-import ../driving { open_game, open_old_save }
+import test_tabs { BrowserTab, css, open_tab }
+import ../driving { open_game, open_old_save, set_out }
 import ../rules/circus { Circus }
 import ../rules/good_game
 import ../rules/payoff { payoffs }
@@ -80,4 +80,42 @@ test "on a tablet, a tap on a lesson's bar says what it earned on each tour" {
   expect shows_odiles_tours(tab)
   tab.tap(css("{odile} .track"))
   expect not shows_odiles_tours(tab)
+}
+
+test "an unfolded lesson stays so when it's sorted to another place, and when the window narrows" {
+  tab = open_old_save()
+  tab.resize(1280, 800)
+  tab.click("Box office")
+  name = "Odile, 3rd star in balance"
+  unfolded = ".training tr:has([aria-expanded='true'])"
+  expect tab.texts(css(".lesson")).find(name) == some(0)
+  tab.click(css("{odile} .repayment"))
+  tab.click(css(".training th button", text: "Fees"))
+  expect tab.texts(css(".lesson")).find(name) == some(8)
+  expect tab.texts(css("{unfolded} .lesson")) == [name]
+  amounts = tab.texts(css(".training li"))
+  expect amounts.size == 5 and amounts.has("Tour 4: $2,817.34")
+
+  tab.resize(390, 800)
+  expect tab.texts(css("{unfolded} .lesson")) == ["{name} Paid off on tour 3"]
+  expect tab.texts(css(".training li")) == amounts
+  expect tab.count(css(".ledger [aria-expanded='false']")) == 26
+  expect tab.count(css(".ledger [aria-expanded='true']")) == 0
+}
+
+test "a lesson that hasn't toured lists no tour in winter, and an empty one after setting out" {
+  tab = open_tab("/")
+  tab.resize(390, 844)
+  tab.click("Lessons")
+  tab.click("Teach Mabel strength for $150")
+  heading = "Mabel, 1st star in strength Not toured yet"
+  figures: List<Text> = [heading, "$150", "$0.00", "$0.00", "0", "−$150.00"]
+  tab.click("Box office")
+  tab.click(heading)
+  expect tab.texts(css(".training tbody td")) == figures + ["Not toured yet Nothing earned yet"]
+
+  set_out(tab)
+  tab.click("Box office")
+  tab.click(heading)
+  expect tab.texts(css(".training tbody td")) == figures + ["Not toured yet Tour 1: $0.00"]
 }
