@@ -6,8 +6,10 @@ import ./acts { roles_of }
 import ./bill { Bill, bill_size }
 import ./casting { has_cast, is_cast, stars_add_power }
 import ./cents { apportion }
+import ./lemmas/cancellations { refunded }
+import ./lemmas/credit { more_stars_draw_more }
 import ./lessons { Lesson }
-import ./show { Evening, Show, Turn, more_stars_draw_more, refunded }
+import ./show { Evening, Show, Turn }
 import ./troupe { Troupe }
 
 // What a lesson has earned. `drawn` is the part that came from bigger crowds.

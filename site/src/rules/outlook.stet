@@ -3,10 +3,10 @@
 import ./absences { Duty, certainty, chance_of, rested, strains_after, unwell_sets }
 import ./bill { Bill }
 import ./circus { Circus }
+import ./lemmas/figures { strain_changes_no_ticket }
+import ./lemmas/parts { parts_change_nothing_else }
 import ./route { towns_of }
-import ./show {
-  Evening, Show, Worth, crowd_for, parts_change_nothing_else, strain_changes_no_ticket,
-}
+import ./show { Evening, Show, Worth, crowd_for }
 import ./troupe { Performer, Skill, Troupe }
 
 // `tomorrow` is rounded to a whole dollar, and a tour's last night has none.

@@ -1,3 +1,5 @@
+import ./absences { strains_after }
+import ./bill { Slot }
 import ./good_game
 
 // At $3.90, each of the first bill's shares is the act's billing.
