@@ -96,10 +96,8 @@ pub fn star_power(cast: [Performer], roles: [Role], troupe: Troupe) -> Int {
   total
 }
 
-// How many of a cast are on light duty.
-pub fn light_count(cast: [Performer], light_duty: [Performer]) -> Int {
-  cast.count(who => light_duty.has(who))
-}
+// How many of a cast are in a group, such as those on light duty.
+pub fn count_in(cast: [Performer], group: [Performer]) -> Int { cast.count(who => group.has(who)) }
 
 // Returns the cast with the fewest people on light duty, then the most star power, and then the
 // least tired.
@@ -127,7 +125,7 @@ pub fn best_cast(
   claim if result is some(chosen) {
     every cast: List<Performer> {
       if is_cast(cast, roles, troupe, absent)
-          and light_count(cast, light_duty) == light_count(chosen, light_duty) {
+          and count_in(cast, light_duty) == count_in(chosen, light_duty) {
         star_power(cast, roles, troupe) < star_power(chosen, roles, troupe)
           or (star_power(cast, roles, troupe) == star_power(chosen, roles, troupe)
             and cast.sum(who => strains[Int(who)]) >= chosen.sum(who => strains[Int(who)]))
@@ -137,7 +135,7 @@ pub fn best_cast(
 
   all_casts(roles, troupe, absent).min_by(
     cast => (
-      light_count(cast, light_duty),
+      count_in(cast, light_duty),
       -star_power(cast, roles, troupe),
       cast.sum(who => strains[Int(who)]),
     )
@@ -154,31 +152,30 @@ pub proof fn stars_add_power(cast: [Performer], roles: [Role], troupe: Troupe, b
   claim star_power(cast, roles, better) >= star_power(cast, roles, troupe)
 }
 
-// A cast has no more people on light duty than one that has all of its own.
-pub proof fn fewer_on_light_duty(cast: [Performer], other: [Performer], light_duty: [Performer]) {
+// If all of a group who are in one cast are in another too, the first has no more of them.
+pub proof fn has_no_more_in(cast: [Performer], other: [Performer], group: [Performer]) {
   require every later in 0..cast.size {
     every earlier in 0..later { cast[earlier] != cast[later] }
   }
 
-  require every who in cast { not light_duty.has(who) or other.has(who) }
-  claim light_count(cast, light_duty) <= light_count(other, light_duty)
+  require every who in cast { not group.has(who) or other.has(who) }
+  claim count_in(cast, group) <= count_in(other, group)
 
   // Both are counted a performer at a time.
-  light_count_by_performer(cast, light_duty)
-  light_count_by_performer(other, light_duty)
+  count_by_performer(cast, group)
+  count_by_performer(other, group)
   prove every who: Performer { cast.count_of(who) <= 1 }
   prove every who: Performer {
-    times_on_light_duty(who, cast, light_duty) <= times_on_light_duty(who, other, light_duty)
+    times_counted(who, cast, group) <= times_counted(who, other, group)
   }
 }
 
-spec fn times_on_light_duty(who: Performer, cast: [Performer], light_duty: [Performer]) -> Int {
-  if light_duty.has(who) { cast.count_of(who) } else { 0 }
+spec fn times_counted(who: Performer, cast: [Performer], group: [Performer]) -> Int {
+  if group.has(who) { cast.count_of(who) } else { 0 }
 }
 
-proof fn light_count_by_performer(cast: [Performer], light_duty: [Performer]) {
-  claim light_count(cast, light_duty)
-    == Performer.all.sum(who => times_on_light_duty(who, cast, light_duty))
+proof fn count_by_performer(cast: [Performer], group: [Performer]) {
+  claim count_in(cast, group) == Performer.all.sum(who => times_counted(who, cast, group))
 
-  if cast.size > 0 { light_count_by_performer(cast[..cast.size - 1], light_duty) }
+  if cast.size > 0 { count_by_performer(cast[..cast.size - 1], group) }
 }

@@ -1,6 +1,6 @@
 // Which of the people who go on in an act plays which part. `usual` is the act's cast with
 // everybody there and on full duty.
-import ./casting { Role, all_casts, fewer_on_light_duty, is_cast, light_count, star_power }
+import ./casting { Role, all_casts, count_in, has_no_more_in, is_cast, star_power }
 import ./troupe { Performer, Troupe }
 
 pub spec fn has_same_people(cast: [Performer], other: [Performer]) -> Bool {
@@ -53,10 +53,26 @@ proof fn nobody_is_left_out(who: Performer, cast: [Performer], picked: [Performe
   require cast.size == picked.size and picked.has(who) and every it in cast { picked.has(it) }
   claim cast.has(who)
 
-  // Otherwise the others would be too few. That lemma compares the counts of any set of people.
+  // Otherwise the others would be too few.
   spec others = Performer.all.filter(it => it != who)
-  fewer_on_light_duty(cast, picked, others)
-  prove light_count(picked, others) < picked.size
+  has_no_more_in(cast, picked, others)
+  prove count_in(picked, others) < picked.size
+}
+
+// Two casts of the same people have just as many of any group, since neither can have more.
+pub proof fn same_people_count_alike(
+  cast: [Performer],
+  other: [Performer],
+  roles: [Role],
+  troupe: Troupe,
+  group: [Performer],
+) {
+  require is_cast(cast, roles, troupe, []) and is_cast(other, roles, troupe, [])
+  require has_same_people(cast, other)
+  claim count_in(cast, group) == count_in(other, group)
+
+  has_no_more_in(cast, other, group)
+  has_no_more_in(other, cast, group)
 }
 
 // A cast that puts one more person in their usual part, and takes nobody out of theirs, keeps more.

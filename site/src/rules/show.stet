@@ -4,10 +4,8 @@
 // The proofs that compare one show with another are in lemmas/.
 import ./acts { Act, roles_of }
 import ./bill { Bill, Price, bill_size }
-import ./casting {
-  Role, Strains, best_cast, fewer_on_light_duty, has_cast, is_cast, light_count, star_power,
-}
-import ./parts { give_parts, has_best_parts, has_same_people }
+import ./casting { Role, Strains, best_cast, count_in, has_cast, is_cast, star_power }
+import ./parts { give_parts, has_best_parts, has_same_people, same_people_count_alike }
 import ./route { Turnout }
 import ./troupe { Performer, Skill, Troupe }
 
@@ -110,8 +108,8 @@ pub spec fn Turn.has_best_cast(self, troupe: Troupe, evening: Evening) -> Bool {
   chosen = @cast else return not has_cast(roles, troupe, evening.absent)
   is_cast(chosen, roles, troupe, evening.absent) and every cast: List<Performer> {
     if is_cast(cast, roles, troupe, evening.absent) {
-      light_count(cast, evening.light_duty) > light_count(chosen, evening.light_duty)
-        or (light_count(cast, evening.light_duty) == light_count(chosen, evening.light_duty)
+      count_in(cast, evening.light_duty) > count_in(chosen, evening.light_duty)
+        or (count_in(cast, evening.light_duty) == count_in(chosen, evening.light_duty)
           and star_power(cast, roles, troupe) <= star_power(chosen, roles, troupe))
     }
   }
@@ -145,8 +143,9 @@ fn Evening.cast_for(self, act: Act, troupe: Troupe) -> List<Performer>? {
   if @absent.is_empty() and @light_duty.is_empty() { return picked }
   usual = @usual().pick_for(act, troupe) else panic("the people who were picked are a cast")
   cast = give_parts(picked, roles_of(act), troupe, usual)
-  proof fewer_on_light_duty(cast, picked, @light_duty)
-  proof fewer_on_light_duty(picked, cast, @light_duty)
+
+  // The parts change nobody who goes on, so this cast has as few on light duty as the picked one.
+  proof same_people_count_alike(cast, picked, roles_of(act), troupe, @light_duty)
   cast
 }
 

@@ -2,7 +2,7 @@
 // judges the lessons.
 import ../acts { roles_of }
 import ../bill { Bill, Price, bill_size }
-import ../casting { fewer_on_light_duty, is_cast, stars_add_power }
+import ../casting { has_no_more_in, is_cast, stars_add_power }
 import ../route { Turnout }
 import ../show { Evening, Fame, Show, Turn, Worth, crowd_for }
 import ../troupe { Performer, Skill, Troupe }
@@ -95,7 +95,7 @@ proof fn best_cast_is_no_weaker(
     stars_add_power(cast, roles_of(after.act), troupe, better)
 
     // So it was passed over for star power, and not for who's on light duty.
-    if after.cast is some(chosen) { fewer_on_light_duty(cast, chosen, evening.light_duty) }
+    if after.cast is some(chosen) { has_no_more_in(cast, chosen, evening.light_duty) }
   }
 }
 
