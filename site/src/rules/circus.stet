@@ -4,7 +4,8 @@ import json { Json }
 import ./absences { Absence, Duty, has_room_for, most_on_light_duty, rested, strains_after, unwell }
 import ./acts { Act, Apparatus, roles_of }
 import ./bill { Bill, Price, Slot, bill_size }
-import ./casting { Strains, best_cast, has_cast }
+import ./casting { Strains, has_cast }
+import ./cover { can_stage }
 import ./lessons { fee, lessons_per_winter }
 import ./route { Region, Town, nights_per_tour, towns_of }
 import ./show { Evening, Fame, Show }
@@ -28,8 +29,6 @@ pub type Refusal =
 // needed.
 pub data Tour { region: Region, troupe: Troupe, bill: Bill, evenings: List<Evening> }
   where evenings.size <= nights_per_tour
-
-pub fn Tour.shows(self) -> List<Show> { @evenings.map(evening => Show(@troupe, @bill, evening)) }
 
 pub data Night {
   region: Region,
@@ -227,7 +226,7 @@ pub fn Circus.buy(edit self, apparatus: Apparatus) {
 pub fn Circus.why_not_bill(self, act: Act) -> Refusal? {
   if @bill.acts.has(act) { return :already_have }
   if not @owned.has(act.apparatus) { return :no_apparatus }
-  if best_cast(roles_of(act), @troupe, [], rested) is none { return :no_cast }
+  if not can_stage(act, @troupe, []) { return :no_cast }
   if not @is_winter() { return :not_in_winter }
   none
 }

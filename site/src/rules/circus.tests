@@ -155,7 +155,6 @@ type Move =
   | bill(Slot, Act)
   | move(Slot, Slot)
   | price(Price)
-  | rest(Performer)
   | duty(Performer, Duty)
   | set_out
   | perform
@@ -168,7 +167,6 @@ fn make(edit circus: Circus, move: Move) {
     :bill(slot, act) => circus.put_on_bill(slot, act)
     :move(from, to) => circus.move_act(from, to)
     :price(price) => circus.set_price(price)
-    :rest(who) => circus.set_duty(who, :rest)
     :duty(who, duty) => circus.set_duty(who, duty)
     :set_out => circus.set_out()
     :perform => _ = circus.perform()
@@ -196,7 +194,7 @@ test "whatever is done, the recorded shows account for every cent" (seed: u32, m
     make(edit circus, move) catch _ { expect circus == before }
   }
 
-  takings = circus.tours.flat_map(tour => tour.shows()).sum(show => show.takings())
+  takings = circus.nights().sum(night => night.show.takings())
   expect circus.cash == first_cash + takings - spent(circus)
   expect json.try_decode<Circus>(json.encode(circus)) == circus
 }
