@@ -2,10 +2,10 @@
 import storage
 import extra/undo
 import widgets/toasts
-import ./rules/absences { Duty }
 import ./rules/acts { Act, Apparatus }
 import ./rules/bill { Price, Slot }
 import ./rules/circus { Circus, Refusal, nights_of }
+import ./rules/duty { Duty }
 import ./rules/outlook { outlook_for }
 import ./rules/show { Show }
 import ./rules/troupe { Performer, Skill }

@@ -1,9 +1,9 @@
 // What's in the ring. On tour that's tonight's show. In winter it's a rehearsal, in which anybody
 // can be stood down or put on light duty, to see how the stage manager would cope.
 import ./game
-import ./rules/absences { Duty, has_room_for }
 import ./rules/bill { Slot }
 import ./rules/circus { Circus, Refusal }
+import ./rules/duty { Duty, has_room_for }
 import ./rules/route { Town }
 import ./rules/show { Show }
 import ./rules/troupe { Performer }

@@ -2,7 +2,7 @@ import test_tabs { css, open_tab, wait }
 import ./driving {
   canceled_titles, in_the_ring, note, on_light_duty, open_game, saved, set_out, standing, ticket,
 }
-import ./rules/absences { risk, unwell }
+import ./rules/illness { risk, unwell }
 
 with test_tabs
 

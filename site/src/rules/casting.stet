@@ -1,14 +1,9 @@
 // How the stage manager casts an act. A cast is a list with a performer for each role, in order.
+import ./strain { Strains }
 import ./troupe { Level, Performer, Skill, Troupe }
 
 // A part in an act, for somebody who has at least `level` stars in `skill`.
 pub data Role { title: Text, skill: Skill, level: Level } where level >= 1
-
-// How tired somebody is, as the chance in a hundred that an ailment strikes them overnight.
-pub type Strain = Int where 0 <= it <= 100
-
-// A strain for each performer.
-pub type Strains = [Strain; 6]
 
 // What it means for a cast to be complete, in the words of the rules.
 pub spec fn is_cast(cast: [Performer], roles: [Role], troupe: Troupe, absent: [Performer]) -> Bool {

@@ -1,14 +1,16 @@
 // A whole game. Lessons, apparatus and the bill are settled in winter quarters, and then hold for a
 // tour. Amounts are in cents.
 import json { Json }
-import ./absences { Absence, Duty, has_room_for, most_on_light_duty, rested, strains_after, unwell }
 import ./acts { Act, Apparatus, roles_of }
 import ./bill { Bill, Price, Slot, bill_size }
-import ./casting { Strains, has_cast }
+import ./casting { has_cast }
 import ./cover { can_stage }
+import ./duty { Absence, Duty, has_room_for, most_on_light_duty }
+import ./illness { unwell }
 import ./lessons { fee, lessons_per_winter }
 import ./route { Region, Town, nights_per_tour, towns_of }
 import ./show { Evening, Fame, Show }
+import ./strain { Strains, rested }
 import ./troupe { Level, Performer, Skill, Troupe }
 
 pub const first_cash = 700_00
@@ -438,7 +440,7 @@ pub fn Circus.perform(edit self) -> Show {
   // Strain builds up from night to night, and nothing of a tour's wear lasts through the winter.
   claim if succeeds and @season() is :touring(_, _) {
     (old self).tonight() is some(evening)
-      and @strains == strains_after(evening, result)
+      and @strains == result.strains_after(evening)
       and @has_woken_up()
   }
 
@@ -450,7 +452,7 @@ pub fn Circus.perform(edit self) -> Show {
   show = Show(@troupe, @bill, evening)
   @cash += show.takings()
   @fame = show.fame_after(@fame)
-  @strains = strains_after(evening, show)
+  @strains = show.strains_after(evening)
   spec recorded = evening
   @tours[@tours.size - 1].evenings.push(evening)
   proof ledger_gains_the_night(@tours, old @tours, recorded)

@@ -1,8 +1,8 @@
 // Where the bill is thin: whom it can't do without, and why an act has no cast.
-import ./absences { rested }
 import ./acts { Act, roles_of }
 import ./bill { Bill }
 import ./casting { Role, best_cast, has_cast }
+import ./strain { rested }
 import ./troupe { Performer, Troupe }
 
 pub fn can_stage(act: Act, troupe: Troupe, absent: [Performer]) -> Bool {

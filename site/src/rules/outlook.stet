@@ -1,12 +1,14 @@
 // What tonight will take and tomorrow should, and what each choice of duty would do to those.
 // Amounts are in cents.
-import ./absences { Duty, certainty, chance_of, rested, strains_after, unwell_sets }
 import ./bill { Bill }
 import ./circus { Circus }
+import ./duty { Duty }
+import ./illness { certainty, chance_of, unwell_sets }
 import ./lemmas/figures { strain_changes_no_ticket }
 import ./lemmas/parts { parts_change_nothing_else }
 import ./route { towns_of }
 import ./show { Evening, Show, Worth, crowd_for }
+import ./strain { rested }
 import ./troupe { Performer, Skill, Troupe }
 
 // `tomorrow` is rounded to a whole dollar, and a tour's last night has none.
@@ -102,7 +104,7 @@ fn next_evening(circus: Circus, tonight: Evening, show: Show) -> Evening? {
     taste: tonight.taste,
     fame: show.fame_after(tonight.fame),
     absent: [],
-    strains: strains_after(tonight, show),
+    strains: show.strains_after(tonight),
   }
 }
 

@@ -1,9 +1,9 @@
 // What a lesson would do for the circus, worked out by casting the acts again as if it were taken.
-import ./absences { rested }
 import ./acts { Act, roles_of }
 import ./bill { Bill }
 import ./casting { best_cast, star_power }
 import ./cover { can_stage, indispensable }
+import ./strain { rested }
 import ./troupe { Level, Performer, Skill, Troupe }
 
 // `covered` counts the billed acts that could then do without somebody who's now vital to them.

@@ -4,9 +4,11 @@
 // The proofs that compare one show with another are in lemmas/.
 import ./acts { Act, roles_of }
 import ./bill { Bill, Price, bill_size }
-import ./casting { Role, Strains, best_cast, count_in, has_cast, is_cast, star_power }
+import ./casting { Role, best_cast, count_in, has_cast, is_cast, star_power }
+import ./duty { Duty }
 import ./parts { give_parts, has_best_parts, has_same_people, same_people_count_alike }
 import ./route { Turnout }
+import ./strain { Strains, rested, strain_after }
 import ./troupe { Performer, Skill, Troupe }
 
 pub const seats = 600
@@ -28,6 +30,11 @@ pub data Evening {
   absent: List<Performer>,
   strains: Strains,
   light_duty: List<Performer> = [],
+}
+
+// Somebody who's unwell rests too.
+pub fn Evening.duty_of(self, who: Performer) -> Duty {
+  if @absent.has(who) { :rest } else if @light_duty.has(who) { :light } else { :full }
 }
 
 // An act as it's given on one night. It has no cast if it's canceled.
@@ -266,6 +273,28 @@ pub fn Show.fame_after(self, before: Fame) -> Fame {
 }
 
 pub fn Show.roles_played(self, who: Performer) -> Int { @turns.count(turn => turn.has(who)) }
+
+// How tired the night leaves everybody.
+pub fn Show.strains_after(self, evening: Evening) -> Strains {
+  spec before = evening.strains
+  claim every who: Performer {
+    if evening.absent.has(who) {
+      result[Int(who)] == 4
+    } else if evening.light_duty.has(who) {
+      result[Int(who)] == max(before[Int(who)] / 2, 4) + 2 * @roles_played(who)
+    } else {
+      result[Int(who)] == min(before[Int(who)] + 2 * @roles_played(who), 100)
+    }
+  }
+
+  var strains = rested
+  for who in Performer.all {
+    strains[Int(who)] =
+      strain_after(evening.strains[Int(who)], evening.duty_of(who), @roles_played(who))
+  }
+
+  strains
+}
 
 // How many acts go on with another cast than they have in the usual show.
 pub fn Show.recast(self, usual: Show) -> Int {

@@ -1,4 +1,3 @@
-import ./absences { strains_after }
 import ./bill { Slot }
 import ./good_game
 
@@ -140,7 +139,7 @@ fn check_parts(troupe: Troupe, bill: Bill, evening: Evening) {
   (show, picked) = (Show(troupe, bill, evening), Show.as_picked(troupe, bill, evening))
   for turn in show.turns { expect turn.cast == plain_parts(turn.act, troupe, evening) }
   expect (show.worth, show.crowd, show.refunds()) == (picked.worth, picked.crowd, picked.refunds())
-  expect strains_after(evening, show) == strains_after(evening, picked)
+  expect show.strains_after(evening) == picked.strains_after(evening)
 }
 
 test "any show's parts are what a plain search makes them, and change none of its figures" (

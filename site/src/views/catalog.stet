@@ -3,11 +3,11 @@ import widgets/dialog
 import ../art/scene { Scene }
 import ../art/tent { Tent }
 import ../game
-import ../rules/absences { rested }
 import ../rules/acts { Act, roles_of }
 import ../rules/bill { Bill }
 import ../rules/casting { best_cast }
 import ../rules/cover { shortage }
+import ../rules/strain { rested }
 import ../words { excuse, explain, money, price_tag, requirement }
 import ./refusals { explain_on_tap }
 

@@ -1,8 +1,9 @@
 // The six performers, each with buttons for a night off and for light duty.
 import ../art/figure { Portrait }
 import ../game
-import ../rules/absences { Duty, risk, strains_after }
 import ../rules/cover { acts_lost_without }
+import ../rules/duty { Duty }
+import ../rules/illness { risk }
 import ../rules/route { nights_per_tour }
 import ../rules/troupe { Performer }
 import ../stage
@@ -82,7 +83,7 @@ view Choice(who: Performer, duty: Duty, label: Str, ...button) {
 }
 
 view Risk(who: Performer) {
-  live percent = risk(who, strains_after(stage.evening, stage.show))
+  live percent = risk(who, stage.show.strains_after(stage.evening))
 
   <small class="risk" style.--percent="{@percent}%">"{@percent}% risk tomorrow"</small>
 }

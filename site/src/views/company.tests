@@ -3,9 +3,9 @@ import ../driving {
   canceled_titles, in_the_ring, note, on_light_duty, open_game, recast_titles, saved, set_out,
   titles_with,
 }
-import ../rules/absences { unwell }
 import ../rules/circus { Circus }
 import ../rules/good_game
+import ../rules/illness { unwell }
 
 with test_tabs
 

@@ -1,5 +1,4 @@
 // Giving out the parts changes no figure, and moves nobody for nothing.
-import ../absences { strains_after }
 import ../acts { roles_of }
 import ../bill { Bill, Slot, bill_size }
 import ../casting { is_cast, star_power }
@@ -20,7 +19,7 @@ pub proof fn parts_change_nothing_else(troupe: Troupe, bill: Bill, evening: Even
   claim after.worth == before.worth and after.crowd == before.crowd
   claim after.refund_each() == before.refund_each() and after.takings() == before.takings()
   claim after.fame_after(evening.fame) == before.fame_after(evening.fame)
-  claim strains_after(evening, after) == strains_after(evening, before)
+  claim after.strains_after(evening) == before.strains_after(evening)
 
   prove every slot in 0..bill_size {
     after.turns[slot].star_power(troupe) == before.turns[slot].star_power(troupe)
