@@ -4,9 +4,10 @@ import extra/undo
 import widgets/toasts
 import ./rules/acts { Act, Apparatus }
 import ./rules/bill { Price, Slot }
-import ./rules/circus { Circus, Refusal, nights_of }
+import ./rules/circus { Circus, nights_of }
 import ./rules/duty { Duty }
 import ./rules/outlook { outlook_for }
+import ./rules/refusal { Refusal }
 import ./rules/show { Show }
 import ./rules/troupe { Performer, Skill }
 import ./words { excuse }

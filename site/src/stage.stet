@@ -1,9 +1,10 @@
 // What's in the ring. On tour that's tonight's show. In winter it's a rehearsal, in which anybody
-// can be stood down or put on light duty, to see how the stage manager would cope.
+// can be given the night off or put on light duty, to see how the stage manager would cope.
 import ./game
 import ./rules/bill { Slot }
-import ./rules/circus { Circus, Refusal }
-import ./rules/duty { Duty, has_room_for }
+import ./rules/circus { Circus }
+import ./rules/duty { Duty, Roster }
+import ./rules/refusal { Refusal }
 import ./rules/route { Town }
 import ./rules/show { Show }
 import ./rules/troupe { Performer }
@@ -13,8 +14,7 @@ const time_per_act = 1.6s
 
 pub data Receipt { town: Town, show: Show, fame_gained: Int, is_last_night: Bool }
 
-var stood_down: List<Performer> = []
-var eased: List<Performer> = []
+var rehearsed = Roster {}
 var chosen_slot: Slot? = none
 
 // The circus as it was when the curtain went up. The night is only saved when the curtain falls.
@@ -22,7 +22,8 @@ var at_curtain_up: Circus? = none
 
 pub var receipt: Receipt? = none
 
-pub live evening = game.circus.tonight() else game.circus.rehearsal(@stood_down, @eased)
+pub live evening =
+  game.circus.tonight() else game.circus.rehearsal(@rehearsed.absent(), @rehearsed.light_duty)
 
 pub live is_performing = @at_curtain_up == some(game.circus)
 pub live absent = @evening.absent
@@ -42,25 +43,16 @@ pub fn spotlight_on(slot: Slot) { @chosen_slot = slot }
 
 pub fn why_not_set_duty(who: Performer, duty: Duty) -> Refusal? {
   if not game.is_winter { return game.circus.why_not_set_duty(who, duty) }
-  if duty == :light and not has_room_for(who, @eased) { return :light_duty_full }
-  none
+  @rehearsed.why_not_set_duty(who, duty)
 }
 
 pub fn set_duty(who: Performer, duty: Duty) {
   @chosen_slot = none
-  if not game.is_winter { return game.set_duty(who, duty) }
-  @stood_down.retain(other => other != who)
-  @eased.retain(other => other != who)
-  match duty {
-    :full => {}
-    :light => @eased.push(who)
-    :rest => @stood_down.push(who)
-  }
+  if game.is_winter { @rehearsed.set_duty(who, duty) } else { game.set_duty(who, duty) }
 }
 
 pub fn clear() {
-  @stood_down = []
-  @eased = []
+  @rehearsed = Roster {}
   @chosen_slot = none
   @at_curtain_up = none
 }

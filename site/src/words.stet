@@ -1,7 +1,7 @@
 // How figures and findings are put into words.
 import ./rules/casting { Role }
-import ./rules/circus { Refusal }
 import ./rules/cover { Shortage }
+import ./rules/refusal { Refusal }
 import ./rules/troupe { Level, Performer }
 
 // To the cent, as in "$1,250.00".

@@ -5,27 +5,16 @@ import ./acts { Act, Apparatus, roles_of }
 import ./bill { Bill, Price, Slot, bill_size }
 import ./casting { has_cast }
 import ./cover { can_stage }
-import ./duty { Absence, Duty, has_room_for, most_on_light_duty }
+import ./duty { Absence, Duty, Roster, most_on_light_duty }
 import ./illness { unwell }
 import ./lessons { fee, lessons_per_winter }
+import ./refusal { Refusal, refuse_if }
 import ./route { Region, Town, nights_per_tour, towns_of }
 import ./show { Evening, Fame, Show }
 import ./strain { Strains, rested }
 import ./troupe { Level, Performer, Skill, Troupe }
 
 pub const first_cash = 700_00
-
-pub type Refusal =
-  | not_in_winter
-  | not_on_tour
-  | too_dear
-  | no_time
-  | mastered
-  | already_have
-  | no_apparatus
-  | no_cast
-  | unwell
-  | light_duty_full
 
 // A tour as it has been played so far. Its shows are worked out again from this when they're
 // needed.
@@ -158,10 +147,6 @@ pub fn Circus.region(self) -> Region {
 }
 
 pub fn Circus.is_winter(self) -> Bool { @season() is :winter(_) }
-
-fn refuse_if(refusal: Refusal?) {
-  if refusal is some(reason) { fail reason }
-}
 
 pub fn Circus.lessons_left(self, who: Performer) -> Int {
   lessons_per_winter - @pupils.count(pupil => pupil == who)
@@ -305,26 +290,23 @@ fn Circus.wake_up(edit self) {
   @absences = unwell(@seed, @tours.sum(tour => tour.evenings.size), @strains)
 }
 
+// A save has the roster's two lists as fields of the circus, which is why it doesn't hold a Roster.
+pub fn Circus.roster(self) -> Roster { Roster { absences: @absences, light_duty: @light_duty } }
+
 pub fn Circus.absent(self) -> List<Performer> {
   claim every who: Performer {
     result.has(who) == @absences.any(absence => absence.who == who)
   }
 
-  @absences.map(absence => absence.who)
-}
-
-pub fn Circus.is_unwell(self, who: Performer) -> Bool {
-  @absences.any(it => it.who == who and it.reason != :rest)
+  @roster().absent()
 }
 
 pub fn Circus.why_not_set_duty(self, who: Performer, duty: Duty) -> Refusal? {
   if @season() is not :touring(_, _) { return :not_on_tour }
-  if @is_unwell(who) { return :unwell }
-  if duty == :light and not has_room_for(who, @light_duty) { return :light_duty_full }
-  none
+  @roster().why_not_set_duty(who, duty)
 }
 
-// Gives somebody tonight off, or puts them on light or full duty. Each of those ends the others.
+// Changes somebody's duty for tonight.
 pub fn Circus.set_duty(edit self, who: Performer, duty: Duty) {
   spec is_unwell = any absence in old @absences { absence.who == who and absence.reason != :rest }
   spec is_third = duty == :light and old @light_duty.size == 2 and not old @light_duty.has(who)
@@ -345,13 +327,9 @@ pub fn Circus.set_duty(edit self, who: Performer, duty: Duty) {
   claim identical(self, Circus { ..old self, absences: @absences, light_duty: @light_duty })
 
   refuse_if(@why_not_set_duty(who, duty))
-  @absences.retain(it => it.who != who)
-  @light_duty.retain(other => other != who)
-  match duty {
-    :full => {}
-    :light => @light_duty.push(who)
-    :rest => @absences.push(Absence { who, reason: :rest })
-  }
+  var roster = @roster()
+  roster.set_duty(who, duty)
+  (@absences, @light_duty) = (roster.absences, roster.light_duty)
 }
 
 // An evening in a town, with the circus's fame and strains as they are now.

@@ -19,7 +19,7 @@ pub view Company() {
 view Member(who: Performer) {
   live is_off = stage.absent.has(who)
   live is_light = stage.light_duty.has(who)
-  live is_unwell = game.circus.is_unwell(who)
+  live is_unwell = game.circus.roster().is_unwell(who)
   live lost = acts_lost_without(who, game.circus.bill, game.circus.troupe, absent: stage.absent)
 
   <li class.off={@is_off} class.eased={@is_light}>

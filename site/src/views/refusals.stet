@@ -1,6 +1,6 @@
 // A disabled button's tooltip says why it's disabled, but a finger can't open a tooltip.
 import widgets/toasts
-import ../rules/circus { Refusal }
+import ../rules/refusal { Refusal }
 import ../words { excuse }
 
 // Call this on pointerup, which a disabled button still hears, and which a scroll doesn't send.
