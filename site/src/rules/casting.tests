@@ -75,9 +75,9 @@ test "casts are ranked by light duty, star power, strain, and then the company's
         continue
       }
 
-      eased = [a, b].filter(who => light_duty.has(who)).size
+      on_light_duty = [a, b].filter(who => light_duty.has(who)).size
       ranked.push(
-        ((eased, -flair(first) - flair(second), strains[Int(a)] + strains[Int(b)]), [a, b])
+        ((on_light_duty, -flair(first) - flair(second), strains[Int(a)] + strains[Int(b)]), [a, b])
       )
     }
   }

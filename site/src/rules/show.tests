@@ -155,13 +155,13 @@ test "any show's parts are what a plain search makes them, and change none of it
 test "so are a well-trained troupe's, with anybody off, on light duty or both" {
   tour = each(good_game.after_nights(30), good_game.with_most_lessons()).tours[4]
   for off in Performer.all {
-    for eased in Performer.all {
-      absent = if off == eased { List<Performer>() } else { [off] }
+    for on_light_duty in Performer.all {
+      absent = if off == on_light_duty { List<Performer>() } else { [off] }
       check_parts(tour.troupe, tour.bill, Evening { ..tour.evenings[3], absent, light_duty: [] })
       check_parts(tour.troupe, tour.bill, Evening {
         ..tour.evenings[3],
         absent,
-        light_duty: [eased],
+        light_duty: [on_light_duty],
       })
     }
   }

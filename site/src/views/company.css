@@ -42,7 +42,7 @@ button { flex: 1; flex-direction: column; gap: 0; padding: 0.2rem; line-height: 
 
 .off { border-style: dashed; background: none }
 .off :global(.portrait) { filter: grayscale(1); opacity: 0.6 }
-.eased { border-color: var(--green) }
+.light-duty { border-color: var(--green) }
 
 /* It sits on the card's edge, so that the buttons don't move when it appears. */
 .duty {

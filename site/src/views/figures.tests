@@ -81,8 +81,8 @@ test "an act that can spare either of two on light duty, but not both, keeps jus
   expect not titles_with(tab, :odile).has("Human Pyramid")
   expect canceled.size == 2 and canceled_titles(tab) == canceled and ticket(tab)[1] == "$3.53"
   expect shown(tab) == ["$4,965.36", "$3,006"]
-  expect tab.texts(css(".eased .workload")) == ["3 roles", "3 roles"]
-  expect tab.texts(css(".eased .risk")) == ["18% risk tomorrow", "17% risk tomorrow"]
+  expect tab.texts(css(".light-duty .workload")) == ["3 roles", "3 roles"]
+  expect tab.texts(css(".light-duty .risk")) == ["18% risk tomorrow", "17% risk tomorrow"]
   tab.click("Skip to the takings")
   expect tab.texts(css(".receipt dt"))[0] == "408 tickets at $15.70"
   expect tab.texts(css(".receipt .total dd")) == ["$4,965.36"]

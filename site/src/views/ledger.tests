@@ -87,11 +87,11 @@ test "an old save opens where it was left, with its ledger" with test_tabs {
 test "the ledger says who was on light duty, and has room for that on a laptop" with test_tabs {
   tab = open_game(Circus(1))
   driving.set_out(tab)
-  (eased, row) = each(
+  (light_duty, row) = each(
     ([Performer.kofi][..], "1|Little Wading||Kofi||86|$4.00|$0.00|$344.00"),
     ([Performer.mabel, :suki][..], "1|Little Wading||Mabel and Suki||88|$4.00|$0.00|$352.00"),
   )
-  for who in eased { tab.click("Light duty for {who.label}") }
+  for who in light_duty { tab.click("Light duty for {who.label}") }
   tab.click("Skip to the takings")
   tab.press("escape")
   tab.click("Box office")
