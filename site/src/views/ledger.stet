@@ -1,11 +1,11 @@
 // A row for each night that has been played. On a phone a row is folded to its town and takings,
 // and a tap unfolds the rest.
 import fields
-import icons { Icon }
 import extra/data_table
 import ../game
 import ../rules/circus { Night }
 import ../words { listed, money, names }
+import ./folding { FoldingButton, folding }
 
 data Row {
   number: Int,
@@ -22,8 +22,7 @@ data Row {
 pub Row is fields.Fields
 
 pub view Ledger() {
-  var unfolded = Set<Int>()
-
+  live folds = folding()
   live rows = List.filled_by(game.nights.size, i => row_for(i + 1, game.nights[i]))
   live columns = [
     data_table.column("number", "Night", width: 80),
@@ -44,10 +43,6 @@ pub view Ledger() {
     is_paged: false,
   )
 
-  fn toggle(number: Int) {
-    if @unfolded.has(number) { @unfolded.swap_remove(number) } else { @unfolded.add(number) }
-  }
-
   <data_table.Table
     table={@table}
     label="Ledger"
@@ -57,11 +52,7 @@ pub view Ledger() {
   >
     view cell(row, field) {
       match field {
-        "number" => <Heading
-          row={row}
-          is_unfolded={@unfolded.has(row.number)}
-          on.toggle={toggle(row.number)}
-        />
+        "number" => <Heading row={row} folds={@folds}/>
         "price" => "{money(row.price)}"
         "refunds" => "{money(row.refunds)}"
         "takings" => "{money(row.takings)}"
@@ -71,12 +62,9 @@ pub view Ledger() {
   </data_table.Table>
 }
 
-view Heading(row: Row, is_unfolded: Bool, on.toggle) {
-  <span class="whole-row">{row.number}</span>
-  <button class="folding plain" aria-expanded={is_unfolded} on.click={on.toggle()}>
-    <Icon name={if is_unfolded { icons.chevron_down } else { icons.chevron_right }}/>
-    "{row.number}. {row.town}"
-  </button>
+view Heading(row: Row, folds: folding) {
+  <span class="wide-only">{row.number}</span>
+  <FoldingButton folds={folds} id="{row.number}">"{row.number}. {row.town}"</FoldingButton>
 }
 
 fn row_for(number: Int, night: Night) -> Row {

@@ -1,5 +1,6 @@
 .lesson, .repayment { display: flex; align-items: center; gap: 0.5rem }
 .lesson { font-weight: 600 }
+.lesson small { display: block; color: var(--faint); font-weight: 400 }
 .repayment { color: var(--faint); font-size: 0.8rem }
 button.repayment { width: 100%; min-height: 2rem; white-space: nowrap }
 button.repayment :global(svg) { margin-inline-start: auto }
@@ -13,18 +14,8 @@ button.repayment :global(svg) { margin-inline-start: auto }
 .tours { margin: 0.25rem 0; padding: 0; list-style: none; font-size: 0.8rem; font-variant-numeric: tabular-nums }
 .tours li { margin: 0; padding-inline-start: 0.4rem; border-inline-start: 0.5rem solid var(--tour) }
 
-.folding, .in-card { display: none }
-
-/* This is the width at which the data table turns its rows into cards. */
-@media (width <= 48rem) {
-  .whole-row { display: none }
-  .folding { display: flex; justify-content: start; gap: 0.25rem; width: 100%; min-height: 2.5rem; font-size: 0.85rem }
-  .in-card { display: flex; flex-wrap: wrap }
-  .in-card .track { flex: 0 1 10rem; width: auto }
-  .folding small { display: block; color: var(--faint); font-weight: 400 }
-  :global(.training tr:has([aria-expanded])) { padding-block: 0 }
-  :global(.training tr:has([aria-expanded="false"]) .detail) { display: none }
-}
+.repayment.narrow-only { flex-wrap: wrap }
+.narrow-only .track { flex: 0 1 10rem; width: auto }
 
 @media (forced-colors: active) {
   .track { forced-color-adjust: none; border: 1px solid CanvasText; background: Canvas }

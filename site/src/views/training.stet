@@ -2,11 +2,11 @@
 // its name, verdict and profit, and a tap unfolds the rest. On a wider screen, only the amounts
 // behind its bar are folded away.
 import fields
-import icons { Icon }
 import extra/data_table
 import ../art/figure { Portrait }
 import ../rules/payoff { Payoff, Verdict }
 import ../words { money, ordinal, price_tag }
+import ./folding { Arrow, FoldingButton, folding }
 
 // `position` is where the row's Payoff is in `payoffs`.
 data Row {
@@ -22,8 +22,7 @@ data Row {
 pub Row is fields.Fields
 
 pub view Training(payoffs: [Payoff]) {
-  var unfolded = Set<Text>()
-
+  live folds = folding()
   live rows = List.filled_by(payoffs.size, i => row_for(i, payoffs[i]))
   live columns = [
     data_table.column("name", "Training", width: 280),
@@ -43,10 +42,6 @@ pub view Training(payoffs: [Payoff]) {
   live table =
     data_table.table(@rows, row => row.name, @columns, default_sort: "-profit", is_paged: false)
 
-  fn toggle(name: Str) {
-    if @unfolded.has(name) { @unfolded.swap_remove(name) } else { @unfolded.add(name) }
-  }
-
   <data_table.Table
     table={@table}
     label="Training"
@@ -56,12 +51,7 @@ pub view Training(payoffs: [Payoff]) {
     view cell(row, field) {
       payoff = payoffs.get(row.position) else return
       match field {
-        "name" => <Heading
-          payoff={payoff}
-          name={row.name}
-          is_unfolded={@unfolded.has(row.name)}
-          on.toggle={toggle(row.name)}
-        />
+        "name" => <Heading payoff={payoff} name={row.name} folds={@folds}/>
         "fees" => "{price_tag(row.fees)}"
         "drawn" => "{money(row.drawn)}"
         "refunds_saved" => "{money(row.refunds_saved)}"
@@ -69,11 +59,7 @@ pub view Training(payoffs: [Payoff]) {
         "profit" => <b class={if row.profit < 0 { "loss" } else { "gain" }}>
           {money(row.profit)}
         </b>
-        else => <Repayment
-          payoff={payoff}
-          is_unfolded={@unfolded.has(row.name)}
-          on.toggle={toggle(row.name)}
-        />
+        else => <Earnings payoff={payoff} name={row.name} folds={@folds}/>
       }
     }
   </data_table.Table>
@@ -92,39 +78,39 @@ fn row_for(position: Int, payoff: Payoff) -> Row {
   }
 }
 
-view Heading(payoff: Payoff, name: Str, is_unfolded: Bool, on.toggle) {
-  <span class="lesson whole-row"><Portrait who={payoff.lesson.who}/> {name}</span>
-  <button class="lesson folding plain" aria-expanded={is_unfolded} on.click={on.toggle()}>
-    <Icon name={if is_unfolded { icons.chevron_down } else { icons.chevron_right }}/>
+view Heading(payoff: Payoff, name: Str, folds: folding) {
+  <span class="lesson wide-only"><Portrait who={payoff.lesson.who}/> {name}</span>
+  <FoldingButton class="lesson" folds={folds} id={name}>
     <span>"{name} " <small>{verdict_words(payoff.verdict)}</small></span>
-  </button>
+  </FoldingButton>
 }
 
-view Repayment(payoff: Payoff, is_unfolded: Bool, on.toggle) {
+view Earnings(payoff: Payoff, name: Str, folds: folding) {
   live earnings = earnings_by_tour(payoff)
+  live is_unfolded = folds.is_unfolded(name)
 
   <button
-    class="repayment whole-row plain"
-    aria-expanded={is_unfolded}
+    class="repayment wide-only plain"
+    aria-expanded={@is_unfolded}
     data-tip={@earnings.join(", ")}
-    on.click={on.toggle()}
+    on.click={folds.toggle(name)}
   >
-    <Bar payoff={payoff}/>
-    {verdict_words(payoff.verdict)}
-    <Icon name={if is_unfolded { icons.chevron_down } else { icons.chevron_right }}/>
+    <Repayment payoff={payoff}/>
+    <Arrow is_unfolded={@is_unfolded}/>
   </button>
 
-  if is_unfolded {
+  if @is_unfolded {
     // On a phone it's the name that folds the row, and a tap on the bar mustn't hide the amounts.
-    <span class="repayment in-card"><Bar payoff={payoff}/> {verdict_words(payoff.verdict)}</span>
+    <span class="repayment narrow-only"><Repayment payoff={payoff}/></span>
     <ul class="tours">
       for i, line in @earnings key i { <li class="tour-{i + 1}">{line}</li> }
     </ul>
   }
 }
 
-// The tours' earnings are laid end to end, and a mark shows where they pass the fee.
-view Bar(payoff: Payoff) {
+// A lesson's bar and verdict. The tours' earnings are laid end to end, and a mark shows where they
+// pass the fee.
+view Repayment(payoff: Payoff) {
   live fee = payoff.lesson.fee()
   live earnings = earnings_by_tour(payoff)
 
@@ -140,6 +126,7 @@ view Bar(payoff: Payoff) {
     }
     <span class="mark" style.left="{percent(@fee)}%"></span>
   </span>
+  {verdict_words(payoff.verdict)}
 }
 
 fn earnings_by_tour(payoff: Payoff) -> List<Text> {
