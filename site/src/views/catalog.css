@@ -11,7 +11,7 @@
 .offer { --play: paused; display: flex; flex-direction: column; gap: 0.4rem; margin: 0; padding: 0.5rem }
 .offer:is(:hover, :focus-within) { --play: running }
 .offer :global(.tent) { width: 100%; border-radius: 0.35rem }
-.offer > :last-child { margin-top: auto }
+.offer > :global(:last-child) { margin-top: auto }
 
 header { display: flex; align-items: baseline; justify-content: space-between; gap: 0.5rem }
 .offer h2 { margin: 0; font-size: 1rem }

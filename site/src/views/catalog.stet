@@ -8,8 +8,8 @@ import ../rules/bill { Bill }
 import ../rules/casting { best_cast }
 import ../rules/cover { shortage }
 import ../rules/strain { rested }
-import ../words { excuse, explain, money, price_tag, requirement }
-import ./refusals { explain_on_tap }
+import ../words { explain, money, price_tag, requirement }
+import ./refusable_button { RefusableButton }
 
 // The acts of the first bill are only listed once they've been dropped.
 live first_acts = Bill().acts
@@ -51,27 +51,21 @@ view Offer(act: Act, on.choose) {
     if game.circus.bill.acts.has(act) {
       <p class="billed">"✓ On the bill"</p>
     } else if game.circus.owned.has(@apparatus) {
-      refusal = game.circus.why_not_bill(act)
-      <button
+      <RefusableButton
         class="primary"
         aria-label="Put {act.title} on the bill"
-        data-tip={refusal.map(excuse)}
-        disabled={refusal is not none}
-        on.pointerup={explain_on_tap(event, refusal)}
+        refusal={game.circus.why_not_bill(act)}
         on.click={on.choose()}
       >
         "Put on the bill"
-      </button>
+      </RefusableButton>
     } else {
-      refusal = game.circus.why_not_buy(@apparatus)
-      <button
-        data-tip={refusal.map(excuse)}
-        disabled={refusal is not none}
-        on.pointerup={explain_on_tap(event, refusal)}
+      <RefusableButton
+        refusal={game.circus.why_not_buy(@apparatus)}
         on.click={game.buy(@apparatus)}
       >
         "Buy the {@apparatus.label}, {price_tag(@apparatus.price)}"
-      </button>
+      </RefusableButton>
     }
   </li>
 }

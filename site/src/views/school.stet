@@ -4,8 +4,8 @@ import ../game
 import ../rules/lessons { fee, lessons_per_winter }
 import ../rules/prospects { Prospect, prospect }
 import ../rules/troupe { Level, Performer, Skill, top_level }
-import ../words { excuse, listed, money, price_tag, stars }
-import ./refusals { explain_on_tap }
+import ../words { listed, money, price_tag, stars }
+import ./refusable_button { RefusableButton }
 
 pub view School() {
   <p class="lead">
@@ -42,7 +42,6 @@ view Pupil(who: Performer) {
 
 view Lesson(who: Performer, skill: Skill) {
   live level = game.circus.troupe.level(who, skill)
-  live refusal = game.circus.why_not_teach(who, skill)
 
   <li class={skill.name} class.known={@level > 0}>
     <span class="skill">{skill.label}</span>
@@ -51,16 +50,14 @@ view Lesson(who: Performer, skill: Skill) {
     </span>
     if Level.of(@level + 1) is some(next) {
       <Hint prospect={prospect(game.circus.troupe, game.circus.bill, who, skill, next)}/>
-      <button
+      <RefusableButton
         class="small"
         aria-label="Teach {who.label} {skill.name} for {price_tag(fee(who, skill, next))}"
-        data-tip={@refusal.map(excuse)}
-        disabled={@refusal is not none}
-        on.pointerup={explain_on_tap(event, @refusal)}
+        refusal={game.circus.why_not_teach(who, skill)}
         on.click={game.teach(who, skill)}
       >
         {price_tag(fee(who, skill, next))}
-      </button>
+      </RefusableButton>
     } else {
       <small class="hint">"Mastered"</small>
     }
