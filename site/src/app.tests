@@ -3,6 +3,7 @@ import test_tabs { css, open_blank_tab, open_tab }
 import ./driving { canceled_titles, in_the_ring, note, open_game, ticket, titles }
 import ./rules/circus { Circus }
 import ./rules/good_game
+import ./rules/setups { bruno_unwell }
 
 with test_tabs
 
@@ -70,7 +71,7 @@ test "a save isn't read if it has an act twice, a fourth star, or a new price in
 }
 
 test "every screen fits a phone" {
-  var circus = Circus(36)
+  var circus = Circus(bruno_unwell)
   circus.teach(:mabel, :strength)
   circus.set_out()
   _ = circus.perform()
@@ -84,7 +85,7 @@ test "every screen fits a phone" {
 
 test "nothing that's clicked at random breaks the page" {
   set_time_limit(120s)
-  open_game(Circus(36)).run_random_steps(150)
+  open_game(Circus(bruno_unwell)).run_random_steps(150)
 }
 
 test "the first screen gives a goal, and says where the bill is thinnest" {

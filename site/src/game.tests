@@ -3,6 +3,7 @@ import json
 import test_tabs { BrowserTab, css, wait }
 import ./driving { open_game, saved, standing }
 import ./rules/good_game
+import ./rules/setups { all_fit }
 
 with test_tabs
 
@@ -91,7 +92,7 @@ test "when the browser's storage is full, the game goes on and is saved once the
 }
 
 test "a tab that has slept through a night doesn't give it again, or give the next unseen" {
-  tab = open_game(Circus(1))
+  tab = open_game(Circus(all_fit))
   driving.set_out(tab)
   var elsewhere = saved(tab)
   _ = elsewhere.perform()

@@ -3,12 +3,9 @@ import ./driving {
   canceled_titles, in_the_ring, note, on_light_duty, open_game, saved, set_out, standing, ticket,
 }
 import ./rules/illness { risk, unwell }
+import ./rules/setups { all_fit, bruno_unwell }
 
 with test_tabs
-
-// With the first of these seeds everybody is fit on opening night, and with the second Bruno isn't.
-const all_fit = 1
-const bruno_unwell = 36
 
 test "the show runs through its twelve acts to a crowd, and then banks the takings" {
   tab = open_game(Circus(all_fit))

@@ -1,3 +1,5 @@
+import ./setups { all_fit }
+
 test "a lesson costs its fee, and a third less in a performer's gift" {
   var circus = Circus(1)
   circus.teach(:kofi, :strength)
@@ -79,7 +81,7 @@ test "two at most are on light duty, and nobody is on it while resting or unwell
 }
 
 test "light duty lasts one night, and goes in the ledger" {
-  var circus = Circus(1)
+  var circus = Circus(all_fit)
   circus.set_out()
   circus.set_duty(:kofi, :light)
   expect circus.perform().takings() == 344_00

@@ -1,9 +1,7 @@
 // A game that's played well, for tests that need full houses, grand acts and large sums.
 import ./circus { Circus }
+import ./setups { bruno_unwell }
 import ./troupe { Performer, Skill }
-
-// With this seed, Bruno is unwell on opening night.
-pub const seed = 36
 
 pub fn prepare(edit circus: Circus) {
   match circus.region() {
@@ -51,7 +49,7 @@ pub fn prepare(edit circus: Circus) {
 
 // The game when this many nights have been played. Unless it's over, the circus is on tour.
 pub fn after_nights(nights: Int) -> Circus {
-  var circus = Circus(seed)
+  var circus = Circus(bruno_unwell)
   for night in 0..=nights {
     if circus.is_winter() {
       prepare(edit circus)
@@ -66,7 +64,7 @@ pub fn after_nights(nights: Int) -> Circus {
 
 // A whole game in which each winter's cash goes on as many lessons as there's time for.
 pub fn with_most_lessons() -> Circus {
-  var circus = Circus(seed)
+  var circus = Circus(bruno_unwell)
   while circus.is_winter() {
     for level in 0..3 {
       for skill in Skill.all {

@@ -1,4 +1,5 @@
 import ./good_game
+import ./setups { all_fit, bruno_unwell }
 
 fn shown(circus: Circus) -> Outlook { outlook_for(circus) else panic("it's on tour") }
 
@@ -6,8 +7,7 @@ fn cents_and_dollars(tonight: Int, tomorrow: Int) -> Figures {
   Figures { tonight, tomorrow: tomorrow * 100 }
 }
 
-// With this seed, everybody is fit on opening night.
-fn opening_night(light_duty: [Performer], seed: u32 = 1) -> Circus {
+fn opening_night(light_duty: [Performer], seed: u32 = all_fit) -> Circus {
   var circus = Circus(seed)
   circus.set_out()
   for who in light_duty { circus.set_duty(who, :light) }
@@ -31,7 +31,7 @@ test "the figures follow who's on light duty, and a third has no offer" {
 }
 
 test "an understudy makes light duty pay" {
-  var circus = Circus(1)
+  var circus = Circus(all_fit)
   circus.teach(:mabel, :strength)
   circus.set_out()
   circus.set_duty(:bruno, :light)
@@ -107,7 +107,7 @@ test "each choice does what it offered, and the night takes what was shown" (
 }
 
 test "so does every night of a good game" {
-  var circus = Circus(good_game.seed)
+  var circus = Circus(bruno_unwell)
   while circus.is_winter() {
     good_game.prepare(edit circus)
     circus.set_out()

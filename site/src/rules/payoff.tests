@@ -1,18 +1,8 @@
 import json
 import ./good_game
+import ./setups { after_opening_night }
 import ./show { Show }
 import ./troupe { Performer, Skill, Troupe }
-
-// With this seed, Bruno is unwell on opening night.
-const bruno_unwell = 36
-
-fn after_opening_night(lessons: [(Performer, Skill)]) -> Circus {
-  var circus = Circus(bruno_unwell)
-  for (who, skill) in lessons { circus.teach(who, skill) }
-  circus.set_out()
-  _ = circus.perform()
-  circus
-}
 
 test "an understudy's first night doesn't earn her fee" {
   [payoff] = payoffs(after_opening_night([(:mabel, :strength)])) else panic("there's one lesson")

@@ -4,6 +4,7 @@ import test_tabs { BrowserTab, css, open_tab }
 import ../driving { in_the_ring, note, open_game, open_old_save, saved, set_out }
 import ../rules/circus { Circus }
 import ../rules/good_game
+import ../rules/setups { bruno_unwell }
 import ../rules/troupe { Performer, Skill }
 
 with test_tabs
@@ -71,7 +72,7 @@ test "a cancellation's reason counts everybody who's off" {
 }
 
 test "the company tells the unwell from the resting, and says what each one's absence costs" {
-  tab = open_game(Circus(good_game.seed))
+  tab = open_game(Circus(bruno_unwell))
   set_out(tab)
   tab.click("Night off for Mabel")
   expect tab.texts(css(".company .workload"))[..2] == ["Off", "Unwell"]

@@ -1,10 +1,9 @@
 import test_tabs { BrowserTab, css, open_tab, role, wait }
 import ../driving { open_game, set_out }
 import ../rules/circus { Circus }
+import ../rules/setups { after_opening_night, all_fit, bruno_unwell, rest }
 
 with test_tabs
-
-const bruno_unwell = 36
 
 fn training_rows(tab: BrowserTab) -> List<Text> {
   tab.texts(css(".training tbody td")).chunks(7).map(row => row.join("|"))
@@ -47,12 +46,7 @@ test "the totals, the chart, the training and the ledger agree with the night's 
 }
 
 test "a spare understudy adds to the lessons' cost, and takes nothing from the one who went on" {
-  var circus = Circus(bruno_unwell)
-  circus.teach(:mabel, :strength)
-  circus.teach(:odile, :strength)
-  circus.set_out()
-  _ = circus.perform()
-  tab = open_game(circus)
+  tab = open_game(after_opening_night([(:mabel, :strength), (:odile, :strength)]))
   tab.click("Box office")
   expect tab.texts(css(".training-totals div")) == ["Lessons cost $300", "Lessons earned $128.19"]
   expect training_rows(tab) == [
@@ -103,7 +97,7 @@ test "over two tours, the ledger repeats each night's receipt" {
 fn tour_without_bruno(edit circus: Circus) {
   circus.set_out()
   for _ in 0..6 {
-    if not circus.absent().has(:bruno) { circus.set_duty(:bruno, :rest) }
+    rest(edit circus, [:bruno])
     _ = circus.perform()
   }
 }
@@ -131,7 +125,7 @@ test "a star that's bought after a tour has its own row, and leaves the first st
 }
 
 test "a lesson has toured after one show, even if it wasn't called on" {
-  var circus = Circus(1)
+  var circus = Circus(all_fit)
   circus.teach(:mabel, :strength)
   circus.teach(:pip, :aerial)
   circus.set_out()

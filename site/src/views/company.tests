@@ -6,6 +6,7 @@ import ../driving {
 import ../rules/circus { Circus }
 import ../rules/good_game
 import ../rules/illness { unwell }
+import ../rules/setups { all_fit }
 
 with test_tabs
 
@@ -34,9 +35,6 @@ test "whoever is resting, each risk is how often that person then wakes up unwel
     expect (fallen.count(it => it.who == who) - promised).abs() < tolerance
   }
 }
-
-// With this seed, everybody is fit on opening night.
-const all_fit = 1
 
 test "light duty shows on the card, the note, the poster and the ring, for one night" {
   tab = open_game(Circus(all_fit))

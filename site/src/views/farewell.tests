@@ -2,6 +2,7 @@ import test_tabs { css, wait }
 import ../driving { open_game, open_old_save, saved, set_out, standing }
 import ../rules/circus { Circus, first_cash }
 import ../rules/good_game
+import ../rules/setups { all_fit, rest }
 import ../rules/troupe { Performer }
 
 with test_tabs
@@ -12,10 +13,7 @@ fn before_the_last_night() -> Circus {
   for night in 0..30 {
     if circus.is_winter() { circus.set_out() }
     if night == 29 { break }
-    for who in Performer.all {
-      if not circus.absent().has(who) { circus.set_duty(who, :rest) }
-    }
-
+    rest(edit circus, Performer.all)
     _ = circus.perform()
   }
 
@@ -89,7 +87,7 @@ test "starting over asks first, and stops a show that's under way" {
 
 test "a show waits while the player is asked about starting over" {
   (answer, takings) = each(("Cancel", "$356.00"), ("Start afresh", "$0.00"))
-  tab = open_game(Circus(1))
+  tab = open_game(Circus(all_fit))
   set_out(tab)
   tab.click("Raise the curtain")
   tab.click("Start over")

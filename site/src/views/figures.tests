@@ -4,11 +4,9 @@ import ../driving {
 }
 import ../rules/circus { Circus }
 import ../rules/good_game
+import ../rules/setups { all_fit }
 
 with test_tabs
-
-// With this seed, everybody is fit on opening night.
-const all_fit = 1
 
 fn shown(tab: BrowserTab) -> List<Text> { tab.texts(css(".figures dd")) }
 

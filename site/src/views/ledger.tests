@@ -7,6 +7,7 @@ import ../rules/circus { Circus }
 import ../rules/good_game
 import ../rules/lessons { Lesson }
 import ../rules/payoff { payoffs }
+import ../rules/setups { all_fit, rest }
 import ../rules/show { Show }
 import ../rules/troupe { Performer, Troupe }
 
@@ -85,7 +86,7 @@ test "an old save opens where it was left, with its ledger" with test_tabs {
 }
 
 test "the ledger says who was on light duty, and has room for that on a laptop" with test_tabs {
-  tab = open_game(Circus(1))
+  tab = open_game(Circus(all_fit))
   driving.set_out(tab)
   (light_duty, row) = each(
     ([Performer.kofi][..], "1|Little Wading||Kofi||86|$4.00|$0.00|$344.00"),
@@ -106,10 +107,7 @@ fn after_restful_tours(tours: Int) -> Circus {
   for _ in 0..tours {
     circus.set_out()
     for night in 0..6 {
-      for who in Performer.all[..night + 1] {
-        if not circus.absent().has(who) { circus.set_duty(who, :rest) }
-      }
-
+      rest(edit circus, Performer.all[..night + 1])
       _ = circus.perform()
     }
   }

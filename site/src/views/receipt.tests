@@ -2,6 +2,7 @@ import test_tabs { BrowserTab, css }
 import ../driving { canceled_titles, open_game, set_out, standing, ticket }
 import ../rules/circus { Circus }
 import ../rules/good_game
+import ../rules/setups { bruno_unwell, rest }
 import ../rules/troupe { Performer }
 
 with test_tabs
@@ -77,7 +78,7 @@ test "with everybody off, all twelve shares go back" {
 }
 
 test "at the highest price nobody comes, and nothing is owed" {
-  var circus = Circus(good_game.seed)
+  var circus = Circus(bruno_unwell)
   circus.set_price(50_00)
   tab = open_game(circus)
   set_out(tab)
@@ -102,10 +103,7 @@ test "a full house that sees every act is a sell-out" {
   for _ in 0..4 { _ = circus.perform() }
 
   // Everybody rests in Last Inn, so as to be fit for the Capital.
-  for who in Performer.all {
-    if not circus.absent().has(who) { circus.set_duty(who, :rest) }
-  }
-
+  rest(edit circus, Performer.all)
   _ = circus.perform()
   tab = open_game(circus)
   tab.click("Skip to the takings")

@@ -1,18 +1,13 @@
 import test_tabs { BrowserTab, css, open_tab }
 import ../driving { open_game, open_old_save, set_out }
-import ../rules/circus { Circus }
 import ../rules/good_game
 import ../rules/payoff { payoffs }
+import ../rules/setups { after_opening_night }
 
 with test_tabs
 
 test "on a phone, a row has its name, verdict and profit, and unfolds to show the rest" {
-  var circus = Circus(good_game.seed)
-  circus.teach(:mabel, :strength)
-  circus.teach(:mabel, :strength)
-  circus.set_out()
-  _ = circus.perform()
-  tab = open_game(circus)
+  tab = open_game(after_opening_night([(:mabel, :strength), (:mabel, :strength)]))
   tab.resize(each(360, 768), 740)
   tab.click("Box office")
   cells = css(".training tbody td")

@@ -2,13 +2,11 @@
 import test_tabs { BrowserTab, css, open_tab }
 import ../driving { in_the_ring, open_game, open_old_save, saved, set_out, standing }
 import ../rules/circus { Circus }
+import ../rules/setups { all_fit }
 import ../rules/troupe { Performer }
 import ../words { listed }
 
 with test_tabs
-
-// With this seed, everybody is fit on opening night.
-const all_fit = 1
 
 // Puts an act in the ring, checks that the ring and the poster agree with its caption, and returns
 // the caption's words for each part.
