@@ -1,6 +1,6 @@
 import json
-import test_tabs { css, open_blank_tab, open_tab }
-import ./driving { canceled_titles, in_the_ring, note, open_game, ticket, titles }
+import test_tabs { css, open_tab }
+import ./driving { canceled_titles, in_the_ring, note, open_game, open_save, ticket, titles }
 import ./rules/circus { Circus }
 import ./rules/good_game
 import ./rules/setups { bruno_unwell }
@@ -50,9 +50,7 @@ test "a rehearsal without Mabel sends Suki up the rope" {
 }
 
 test "a save that breaks the rules is refused, and the page says so" {
-  tab = open_blank_tab()
-  tab.store(:local, "circus", json.encode(Circus(1)).replace("cascade", "ring"))
-  tab.visit("/")
+  tab = open_save(json.encode(Circus(1)).replace("cascade", "ring"))
   expect tab.is_visible("Your saved circus couldn't be read, so this is a new one.")
   expect titles(tab)[1] == "Three-Ball Cascade"
 }

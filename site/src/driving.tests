@@ -4,23 +4,20 @@ import test_tabs { BrowserTab, css, open_blank_tab }
 import ./rules/circus { Circus }
 import ./rules/troupe { Performer }
 
-// Opens the page on a saved game, so that a test knows who will be unwell.
-pub fn open_game(circus: Circus, has_touch: Bool = false) -> BrowserTab {
+// A real save, at night 27, from the first version of the game.
+pub const sample_save: Str = embed "golden/night_27.json"
+
+pub fn open_save(text: Str, has_touch: Bool = false) -> BrowserTab {
   tab = open_blank_tab()
   if has_touch { tab.add_touch_screen() }
-  tab.store(:local, "circus", json.encode(circus))
+  tab.store(:local, "circus", text)
   tab.visit("/")
   tab
 }
 
-const old_save: Str = embed "golden/night_27.json"
-
-pub fn open_old_save(has_touch: Bool = false) -> BrowserTab {
-  tab = open_blank_tab()
-  if has_touch { tab.add_touch_screen() }
-  tab.store(:local, "circus", old_save)
-  tab.visit("/")
-  tab
+// Opens the page on a saved game, so that a test knows who will be unwell.
+pub fn open_game(circus: Circus, has_touch: Bool = false) -> BrowserTab {
+  open_save(json.encode(circus), has_touch)
 }
 
 pub fn saved(tab: BrowserTab) -> Circus {
@@ -69,4 +66,21 @@ pub fn ticket(tab: BrowserTab) -> List<Text> { tab.texts(css(".poster dd")) }
 
 pub fn in_the_ring(tab: BrowserTab) -> Text {
   tab.attribute(css(".ring .tent"), "aria-label") else ""
+}
+
+// Tonight's takings, and tomorrow's if the tour goes on.
+pub fn figures(tab: BrowserTab) -> List<Text> { tab.texts(css(".figures dd")) }
+
+// The cells in each row of a table, on a screen that's wide enough to show all its columns.
+pub fn rows_of(tab: BrowserTab, table_selector: Str) -> List<List<Text>> {
+  columns = tab.count(css("{table_selector} thead th"))
+  tab.texts(css("{table_selector} tbody td")).chunks(columns).map(row => row.map(cell => cell))
+}
+
+// Reads an amount such as "−$1,250.05", "+$12.00" or "$406".
+pub fn cents(text: Str) -> Int {
+  (sign, amount) = text.cut('$')
+  (dollars, fraction) = (amount else panic("{text} isn't an amount")).replace(",", "").cut('.')
+  size = "{dollars}{fraction else "00"}".to_int() else panic("{text} isn't an amount")
+  if sign == "−" { -size } else { size }
 }

@@ -1,7 +1,7 @@
 // The casting proofs stop at the Show. These check that the page draws that same cast.
 import json
 import test_tabs { BrowserTab, css, open_tab }
-import ../driving { in_the_ring, note, open_game, open_old_save, saved, set_out }
+import ../driving { in_the_ring, note, open_game, open_save, sample_save, saved, set_out }
 import ../rules/circus { Circus }
 import ../rules/good_game
 import ../rules/setups { bruno_unwell }
@@ -105,7 +105,7 @@ test "the stage manager worries until the last act is covered" {
 }
 
 test "on a tablet on its side, all four parts of The Ring of Steel are inside the ring" {
-  tab = open_old_save(has_touch: each(false, true))
+  tab = open_save(sample_save, has_touch: each(false, true))
   tab.resize(1024, 768)
   tab.click(css(".poster button", showing: "The Ring of Steel"))
   expect tab.texts(css("figcaption li")) == [

@@ -1,12 +1,12 @@
 import test_tabs { BrowserTab, css, open_tab, role, wait }
-import ../driving { open_game, set_out }
+import ../driving { open_game, rows_of, set_out }
 import ../rules/circus { Circus }
 import ../rules/setups { after_opening_night, all_fit, bruno_unwell, rest }
 
 with test_tabs
 
 fn training_rows(tab: BrowserTab) -> List<Text> {
-  tab.texts(css(".training tbody td")).chunks(7).map(row => row.join("|"))
+  rows_of(tab, ".training").map(row => row.join("|"))
 }
 
 test "before the first night, the box office says that it's empty" {
@@ -88,7 +88,7 @@ test "over two tours, the ledger repeats each night's receipt" {
   }
 
   tab.click("Box office")
-  rows = tab.texts(css(".ledger tbody td")).chunks(9).map(row => (row[1], row[8]))
+  rows = rows_of(tab, ".ledger").map(row => (row[1], row[8]))
   expect rows.map(row => row.1) == receipts
   expect rows[..3].map(row => row.0) == ["Kipper Bay", "Fenchester", "Nether Mud"]
   expect tab.attribute(css(".night.tour-2"), "transform") == some("translate(298 150)")

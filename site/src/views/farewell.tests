@@ -1,5 +1,5 @@
 import test_tabs { css, wait }
-import ../driving { open_game, open_old_save, saved, set_out, standing }
+import ../driving { open_game, open_save, sample_save, saved, set_out, standing }
 import ../rules/circus { Circus, first_cash }
 import ../rules/good_game
 import ../rules/setups { all_fit, rest }
@@ -107,7 +107,7 @@ test "the help opens and closes" {
 }
 
 test "a reload closes the last night's receipt, and shows the rank" {
-  tab = open_old_save()
+  tab = open_save(sample_save)
   for night in 27..=30 {
     if night > 27 { tab.click("On to the next town") }
     tab.click("Skip to the takings")

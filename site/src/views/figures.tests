@@ -1,14 +1,13 @@
 import test_tabs { BrowserTab, css }
 import ../driving {
-  canceled_titles, on_light_duty, open_game, open_old_save, saved, set_out, ticket, titles_with,
+  canceled_titles, cents, figures, on_light_duty, open_game, open_save, rows_of, sample_save, saved,
+  set_out, ticket, titles_with,
 }
 import ../rules/circus { Circus }
 import ../rules/good_game
 import ../rules/setups { all_fit }
 
 with test_tabs
-
-fn shown(tab: BrowserTab) -> List<Text> { tab.texts(css(".figures dd")) }
 
 fn offer(tab: BrowserTab, button: Str) -> List<Text> {
   tab.texts(css("button[aria-label='{button}'] .offer small"))
@@ -25,14 +24,14 @@ test "winter has no figures, and opening night's aren't changed by a rehearsal" 
   expect offer(tab, "Night off for Bruno") == ["−$164.27 tonight", "+$13 tomorrow"]
   expect offer(tab, "Light duty for Bruno") == ["±$0.00 tonight", "±$0 tomorrow"]
   tab.click("Light duty for Bruno")
-  expect shown(tab) == ["$356.00", "$406"] and tab.texts(css(".workload"))[1] == "4 roles"
+  expect figures(tab) == ["$356.00", "$406"] and tab.texts(css(".workload"))[1] == "4 roles"
 }
 
 test "the way back is offered too, and a button that can't be pressed offers nothing" {
   tab = open_game(Circus(all_fit))
   set_out(tab)
   tab.click("Light duty for Kofi")
-  expect shown(tab) == ["$344.00", "$403"]
+  expect figures(tab) == ["$344.00", "$403"]
   expect offer(tab, "Full duty for Kofi") == ["+$12.00 tonight", "+$3 tomorrow"]
   tab.click("Full duty for Kofi")
   tab.click("Night off for Bruno")
@@ -40,10 +39,10 @@ test "the way back is offered too, and a button that can't be pressed offers not
   tab.click("Call back Bruno")
   tab.click("Light duty for Mabel")
   tab.click("Light duty for Suki")
-  expect shown(tab)[0] == "$352.00" and offer(tab, "Light duty for Pip") == []
+  expect figures(tab)[0] == "$352.00" and offer(tab, "Light duty for Pip") == []
   expect tab.count(css(".offer")) == 8
   tab.click("Raise the curtain")
-  expect shown(tab)[0] == "$352.00" and tab.count(css(".offer")) == 0
+  expect figures(tab)[0] == "$352.00" and tab.count(css(".offer")) == 0
 }
 
 test "an understudy lets Bruno sit out, and the box office credits her" {
@@ -52,16 +51,16 @@ test "an understudy lets Bruno sit out, and the box office credits her" {
   tab = open_game(circus)
   set_out(tab)
   tab.click("Light duty for Bruno")
-  expect titles_with(tab, :bruno) == ["Custard Pies"] and shown(tab) == ["$344.00", "$430"]
+  expect titles_with(tab, :bruno) == ["Custard Pies"] and figures(tab) == ["$344.00", "$430"]
   tab.click("Skip to the takings")
   tab.press("escape")
   tab.click("Box office")
-  expect tab.texts(css(".training tbody td"))[2..5] == ["$5.18", "$121.26", "3"]
+  expect rows_of(tab, ".training")[0][2..5] == ["$5.18", "$121.26", "3"]
 }
 
 test "an old save opens with nobody on light duty, and with its figures" {
-  tab = open_old_save()
-  expect on_light_duty(tab) == [] and shown(tab) == ["$5,074.89", "$2,422"]
+  tab = open_save(sample_save)
+  expect on_light_duty(tab) == [] and figures(tab) == ["$5,074.89", "$2,422"]
   expect tab.is_disabled("Light duty for Suki") and tab.count(css(".offer")) == 10
   expect offer(tab, "Night off for Bruno") == ["−$2,906.75 tonight", "+$621 tomorrow"]
   expect offer(tab, "Light duty for Bruno") == ["−$73.02 tonight", "+$297 tomorrow"]
@@ -71,14 +70,14 @@ test "an old save opens with nobody on light duty, and with its figures" {
 }
 
 test "an act that can spare either of two on light duty, but not both, keeps just one" {
-  tab = open_old_save()
+  tab = open_save(sample_save)
   canceled = canceled_titles(tab)
   tab.click("Light duty for Bruno")
   tab.click("Light duty for Odile")
   expect titles_with(tab, :bruno).has("Human Pyramid")
   expect not titles_with(tab, :odile).has("Human Pyramid")
   expect canceled.size == 2 and canceled_titles(tab) == canceled and ticket(tab)[1] == "$3.53"
-  expect shown(tab) == ["$4,965.36", "$3,006"]
+  expect figures(tab) == ["$4,965.36", "$3,006"]
   expect tab.texts(css(".light-duty .workload")) == ["3 roles", "3 roles"]
   expect tab.texts(css(".light-duty .risk")) == ["18% risk tomorrow", "17% risk tomorrow"]
   tab.click("Skip to the takings")
@@ -94,21 +93,13 @@ test "a tour's last night has nothing for tomorrow, and the next tour begins afr
   expect offer(tab, "Light duty for Kofi").size == 1
   expect not tab.has_text(css(".big-top"), "omorrow")
   tab.click("Light duty for Kofi")
-  tonight = shown(tab)
+  tonight = figures(tab)
   tab.click("Skip to the takings")
   expect tab.texts(css(".receipt .total dd")) == tonight
   tab.press("escape")
   set_out(tab)
   expect saved(tab).nights()[5].light_duty == [:kofi]
-  expect saved(tab).strains == [4; 6] and on_light_duty(tab) == [] and shown(tab).size == 2
-}
-
-// Reads back an amount such as "−$2,906.75 tonight" or "$406".
-fn cents_in(text: Str) -> Int {
-  (sign, amount) = text.cut(' ').0.cut('$')
-  (dollars, cents) = (amount else panic("not an amount")).replace(",", "").cut('.')
-  size = "{dollars}{cents else "00"}".to_int() else panic("not an amount")
-  if sign == "−" { -size } else { size }
+  expect saved(tab).strains == [4; 6] and on_light_duty(tab) == [] and figures(tab).size == 2
 }
 
 test "each button changes the figures by just what it said" {
@@ -118,15 +109,16 @@ test "each button changes the figures by just what it said" {
     // This goes round the company four times, and presses each kind of button.
     button = "li:nth-child({turn % 6 + 1}) .choice:nth-of-type({[2, 1, 2, 1][(turn / 6 + turn) % 4]}) button"
     if tab.is_disabled(css(button)) { continue }
-    (before, said) = (shown(tab).map(cents_in), tab.texts(css("{button} small")).map(cents_in))
+    before = figures(tab).map(cents)
+    said = tab.texts(css("{button} b")).map(cents)
     tab.click(css(button))
-    expect shown(tab).map(cents_in) == List.filled_by(said.size, i => before[i] + said[i])
+    expect figures(tab).map(cents) == List.filled_by(said.size, i => before[i] + said[i])
   }
 }
 
 test "the figures and the offers fit, on a phone too" {
   set_time_limit(120s)
-  tab = open_old_save()
+  tab = open_save(sample_save)
   for width in [320, 360, 448, 740, 800, 1000, 1200, 1280] {
     tab.resize(width, 800)
     expect tab.texts(css(".offer small")).size == 20

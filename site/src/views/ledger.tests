@@ -1,8 +1,8 @@
 // golden/night_27.json is a real save, from the first version of the game. Don't write it again to
 // make these pass: if they fail, a change has rewritten the ledgers of the games that people have.
 import json
-import test_tabs { css, open_blank_tab }
-import ../driving { note, open_game, open_old_save, standing }
+import test_tabs { css }
+import ../driving { note, open_game, open_save, rows_of, sample_save, standing }
 import ../rules/circus { Circus }
 import ../rules/good_game
 import ../rules/lessons { Lesson }
@@ -11,10 +11,8 @@ import ../rules/setups { all_fit, rest }
 import ../rules/show { Show }
 import ../rules/troupe { Performer, Troupe }
 
-const old_save: Str = embed "../golden/night_27.json"
-
 test "an old save's nights took what they took" {
-  circus = json.decode<Circus>(old_save)
+  circus = json.decode<Circus>(sample_save)
   expect circus.nights().map(night => night.show.takings()) == [
     356_70, 560_00, 269_70, 388_62, 244_90, 700_90,
     824_00, 1_040_00, 425_72, 1_272_00, 214_76, 966_96,
@@ -25,7 +23,7 @@ test "an old save's nights took what they took" {
 }
 
 test "an old save's lessons share what it took beyond the first day's troupe" {
-  circus = json.decode<Circus>(old_save)
+  circus = json.decode<Circus>(sample_save)
   expect circus.tours.sum(tour => tour.evenings.sum(it => Show(Troupe(), tour.bill, it).takings()))
     == 10_122_02
   credits = Map.of(payoffs(circus), payoff => (payoff.lesson, payoff.credit))
@@ -35,7 +33,7 @@ test "an old save's lessons share what it took beyond the first day's troupe" {
 }
 
 test "an old save's lessons have each earned what they had before people kept their usual parts" {
-  expect payoffs(json.decode<Circus>(old_save))
+  expect payoffs(json.decode<Circus>(sample_save))
       .map(it => (it.credit.drawn, it.credit.refunds_saved))
     == [
       (40_05, 1_643_96), (91_96, 2_563_21), (194_01, 3_237_80), (3_71, 169_36), (0, 0),
@@ -44,13 +42,11 @@ test "an old save's lessons have each earned what they had before people kept th
 }
 
 test "the same seed and the same moves still make the same game" {
-  expect json.decode<Circus>(old_save) == good_game.after_nights(26)
+  expect json.decode<Circus>(sample_save) == good_game.after_nights(26)
 }
 
 test "an old save opens where it was left, with its ledger" with test_tabs {
-  tab = open_blank_tab()
-  tab.store(:local, "circus", old_save)
-  tab.visit("/")
+  tab = open_save(sample_save)
   expect standing(tab) == ["$14,506.35", "84", "$33,556.35"]
   expect tab.texts(css(".itinerary hgroup :is(h2, p)"))
     == ["Kingsmarket", "Night 3 of 6, tour 5: The Capital Road", "They love strength acts there."]
@@ -58,7 +54,7 @@ test "an old save opens where it was left, with its ledger" with test_tabs {
   expect note(tab).starts_with("Suki has a streaming cold.")
 
   tab.click("Box office")
-  rows = tab.texts(css(".ledger tbody td")).chunks(9).map(row => row.join("|"))
+  rows = rows_of(tab, ".ledger").map(row => row.join("|"))
   expect rows.size == 26
   expect rows[..4] == [
     "26|Milestone||||149|$15.70|$0.00|$2,339.30",
@@ -78,7 +74,7 @@ test "an old save opens where it was left, with its ledger" with test_tabs {
   ) == 1
 
   // Each lesson's bar has a piece for each tour.
-  for payoff in payoffs(json.decode<Circus>(old_save)) {
+  for payoff in payoffs(json.decode<Circus>(sample_save)) {
     for i, earned in payoff.by_tour {
       expect tab.count(css(".earned.tour-{i + 1}[data-tip='Tour {i + 1}: {money(earned)}']")) >= 1
     }
@@ -178,7 +174,7 @@ test "where the ledger scrolls sideways, the takings stay in sight" with test_ta
 }
 
 test "on a phone, the same nights stay unfolded when a new one comes in above them" with test_tabs {
-  tab = open_old_save()
+  tab = open_save(sample_save)
   tab.resize(390, 844)
   tab.click("Box office")
   tab.click("24. Grand Spa")

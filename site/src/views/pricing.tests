@@ -1,6 +1,6 @@
 import random
 import test_tabs { BrowserTab, css, wait }
-import ../driving { open_game, saved }
+import ../driving { cents, open_game, saved }
 import ../rules/circus { Circus }
 
 with test_tabs
@@ -74,7 +74,7 @@ test "a finger that scrolls the page from the slider leaves the price alone" {
   tab.finger_up()
   expect tab.bounding_box(slider).y > before + 100.0
   expect panel(tab) == ["$4.00", "400", "698", "$2,792.00"] and tab.is_disabled("Undo")
-  shares = tab.texts(css(".entry .share")).filter_map(share => share.replace("$0.", "").to_int())
+  shares = tab.texts(css(".entry .share")).map(cents)
   expect shares.size == 12 and shares.sum() == 4_00
 }
 

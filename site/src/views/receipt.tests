@@ -1,5 +1,5 @@
 import test_tabs { BrowserTab, css }
-import ../driving { canceled_titles, open_game, set_out, standing, ticket }
+import ../driving { canceled_titles, cents, open_game, set_out, standing, ticket }
 import ../rules/circus { Circus }
 import ../rules/good_game
 import ../rules/setups { bruno_unwell, rest }
@@ -7,20 +7,12 @@ import ../rules/troupe { Performer }
 
 with test_tabs
 
-// Reads an amount such as "−$1,250.05".
-fn cents(text: Str) -> Int {
-  digits = text.replace("−", "-").replace("$", "").replace(",", "").replace(".", "")
-  digits.to_int() else panic("{text} isn't an amount")
-}
-
-fn amounts(tab: BrowserTab, selector: Str) -> List<Int> {
-  tab.texts(css(selector)).map(it => cents(it))
-}
+fn amounts(tab: BrowserTab, selector: Str) -> List<Int> { tab.texts(css(selector)).map(cents) }
 
 // Gives tonight's show, and holds its receipt to what the poster said and to the cash, using only
 // what's on the page. Returns the takings.
 fn audit_the_night(tab: BrowserTab) -> Int {
-  [price, refund_each] = ticket(tab).map(it => cents(it)) else panic("the poster has two figures")
+  [price, refund_each] = ticket(tab).map(cents) else panic("the poster has two figures")
   canceled = canceled_titles(tab)
   shares = amounts(tab, ".poster .canceled .share")
   cash = cents(standing(tab)[0])

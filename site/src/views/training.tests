@@ -1,5 +1,5 @@
 import test_tabs { BrowserTab, css, open_tab }
-import ../driving { open_game, open_old_save, set_out }
+import ../driving { open_game, open_save, sample_save, set_out }
 import ../rules/good_game
 import ../rules/payoff { payoffs }
 import ../rules/setups { after_opening_night }
@@ -56,7 +56,7 @@ fn shows_odiles_tours(tab: BrowserTab) -> Bool {
 }
 
 test "on a phone, an unfolded row says what the lesson earned on each tour" {
-  tab = open_old_save(has_touch: true)
+  tab = open_save(sample_save, has_touch: true)
   tab.resize(390, 844)
   tab.tap("Box office")
   expect not shows_odiles_tours(tab)
@@ -67,7 +67,7 @@ test "on a phone, an unfolded row says what the lesson earned on each tour" {
 }
 
 test "on a tablet, a tap on a lesson's bar says what it earned on each tour" {
-  tab = open_old_save(has_touch: true)
+  tab = open_save(sample_save, has_touch: true)
   tab.resize(820, 1180)
   tab.tap("Box office")
   expect not shows_odiles_tours(tab)
@@ -78,7 +78,7 @@ test "on a tablet, a tap on a lesson's bar says what it earned on each tour" {
 }
 
 test "an unfolded lesson stays so when it's sorted to another place, and when the window narrows" {
-  tab = open_old_save()
+  tab = open_save(sample_save)
   tab.resize(1280, 800)
   tab.click("Box office")
   name = "Odile, 3rd star in balance"

@@ -1,6 +1,8 @@
 // People keep their usual parts, in the ring, its caption and the poster.
 import test_tabs { BrowserTab, css, open_tab }
-import ../driving { in_the_ring, open_game, open_old_save, saved, set_out, standing }
+import ../driving {
+  figures, in_the_ring, open_game, open_save, rows_of, sample_save, saved, set_out, standing,
+}
 import ../rules/circus { Circus }
 import ../rules/setups { all_fit }
 import ../rules/troupe { Performer }
@@ -25,25 +27,23 @@ fn is_drawn_throwing(tab: BrowserTab, who: Performer) -> Bool {
   tab.count(css(".ring .tent .figure.{who.name}[transform^='translate(-100 ']")) == 1
 }
 
-fn figures(tab: BrowserTab) -> List<Text> { tab.texts(css(".figures dd")) }
-
 // Each lesson's name, bigger crowds, refunds saved and acts saved, once tonight's show is over.
 fn lessons_after_the_show(tab: BrowserTab) -> List<List<Text>> {
   tab.click("Skip to the takings")
   tab.press("escape")
   tab.click("Box office")
-  tab.texts(css(".training tbody td")).chunks(7).map(row => [row[0], row[2], row[3], row[4]])
+  rows_of(tab, ".training").map(row => [row[0], row[2], row[3], row[4]])
 }
 
 test "when Suki is unwell, Pip still throws the pies" {
-  tab = open_old_save()
+  tab = open_save(sample_save)
   expect parts_in(tab, "Custard Pies") == ["Pip, Thrower", "Bruno, in for Suki, Target"]
   expect is_drawn_throwing(tab, :pip)
   expect figures(tab) == ["$5,074.89", "$2,422"] and standing(tab)[2] == "$33,556.35"
 }
 
 test "Mabel tops the pyramid for her second star, and Bruno stays where he is" {
-  tab = open_old_save()
+  tab = open_save(sample_save)
   tab.click("Light duty for Bruno")
   tab.click("Light duty for Odile")
   expect parts_in(tab, "Human Pyramid")
