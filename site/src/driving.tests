@@ -71,6 +71,11 @@ pub fn in_the_ring(tab: BrowserTab) -> Text {
 // Tonight's takings, and tomorrow's if the tour goes on.
 pub fn figures(tab: BrowserTab) -> List<Text> { tab.texts(css(".figures dd")) }
 
+// What a button says that it would do to those figures.
+pub fn offer(tab: BrowserTab, button: Str) -> List<Text> {
+  tab.texts(css("button[aria-label='{button}'] .offer small"))
+}
+
 // The cells in each row of a table, on a screen that's wide enough to show all its columns.
 pub fn rows_of(tab: BrowserTab, table_selector: Str) -> List<List<Text>> {
   columns = tab.count(css("{table_selector} thead th"))

@@ -89,6 +89,19 @@ test "light duty lasts one night, and goes in the ledger" {
   expect circus.nights()[0].light_duty == [:kofi]
 }
 
+test "a save isn't read if it has an act twice, a fourth star, or a new price in mid-tour" {
+  var circus = Circus(1)
+  circus.set_out()
+  text = json.encode(circus)
+  expect json.try_decode<Circus>(text) == circus
+  (from, to) = each(
+    ("cascade", "barbell"),
+    ("[0,0,1,2,", "[0,0,1,4,"),
+    (`"price":400},"tours"`, `"price":500},"tours"`),
+  )
+  expect text.contains(from) and json.try_decode<Circus>(text.replace(from, to)) is none
+}
+
 test "a save isn't read if it has three on light duty, one twice, or one who's also off" {
   var circus = Circus(1)
   circus.set_out()

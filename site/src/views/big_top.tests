@@ -1,7 +1,9 @@
-// The casting proofs stop at the Show. These check that the page draws that same cast.
 import json
 import test_tabs { BrowserTab, css, open_tab }
-import ../driving { in_the_ring, note, open_game, open_save, sample_save, saved, set_out }
+import ../driving {
+  canceled_titles, in_the_ring, note, open_game, open_save, sample_save, saved, set_out, ticket,
+  titles,
+}
 import ../rules/circus { Circus }
 import ../rules/good_game
 import ../rules/setups { bruno_unwell }
@@ -9,11 +11,54 @@ import ../rules/troupe { Performer, Skill }
 
 with test_tabs
 
+test "the poster has twelve acts, whose shares make up the ticket" {
+  tab = open_tab("/")
+  expect titles(tab).size == 12 and canceled_titles(tab) == []
+  expect tab.texts(css(".poster .share")).join(" ")
+    == "$0.43 $0.20 $0.21 $0.28 $0.21 $0.24 $0.21 $0.33 $0.37 $0.33 $0.36 $0.83"
+  expect ticket(tab) == ["$4.00", "$0.00"]
+}
+
+test "choosing an act puts its cast in the ring" {
+  tab = open_tab("/")
+  tab.click(css(".poster button", showing: "Tug of War"))
+  expect in_the_ring(tab) == "Tug of War, with Bruno, Pip and Suki"
+  expect tab.count(css(".tent .figure")) == 3 and tab.count(css(".tent .figure.bruno")) == 1
+}
+
+test "a rehearsal without Bruno cancels his acts, and says why" {
+  tab = open_tab("/")
+  expect tab.texts(css(".company .cover"))[..3]
+    == ["Fully covered", "Vital to 4 acts", "Vital to 2 acts"]
+  tab.click("Night off for Bruno")
+  expect canceled_titles(tab) == ["The Iron Barbell", "Custard Pies", "Tug of War", "Hand to Hand"]
+  expect ticket(tab) == ["$4.00", "$1.69"]
+  expect in_the_ring(tab) == "The Iron Barbell is canceled"
+  expect tab.is_visible("Nobody available has Strength ★. Each ticket gets $0.21 back.")
+  tab.click("Call back Bruno")
+  expect canceled_titles(tab) == []
+}
+
+test "a rehearsal without Mabel sends Suki up the rope" {
+  tab = open_tab("/")
+  tab.click("Night off for Mabel")
+  expect in_the_ring(tab) == "The Rope Climb, with Suki"
+  expect tab.texts(css("figcaption em")) == ["in for Mabel"]
+  expect tab.count(css(".poster .recast")) == 1
+
+  // Suki is now the only aerialist, and Odile has no understudy for her three balancing acts.
+  expect tab.texts(css(".company .cover"))[3..]
+    == ["Vital to 4 acts", "Vital to 1 act", "Vital to 3 acts"]
+  expect tab.texts(css(".company .workload"))
+    == ["Off", "4 roles", "4 roles", "4 roles", "4 roles", "4 roles"]
+}
+
 // Everybody who's drawn inside an element, once for each time that they are.
 fn drawn_in(tab: BrowserTab, selector: Str) -> List<Performer> {
   Performer.all.flat_map(who => List.filled(tab.count(css("{selector} .figure.{who.name}")), who))
 }
 
+// The casting proofs stop at the Show, so this checks that the page draws that same cast.
 test "the poster, the caption and the ring show the casts that then go in the ledger" {
   // Two people are unwell on the 23rd night, and the last has the grandest bill.
   night = each(7, 22, 29)

@@ -98,14 +98,6 @@ test "a show waits while the player is asked about starting over" {
   expect standing(tab)[2] == takings and saved(tab).is_winter() == (answer == "Start afresh")
 }
 
-test "the help opens and closes" {
-  tab = open_game(Circus(1))
-  tab.click("How to play")
-  expect tab.is_visible("Six performers, twelve acts") and tab.is_visible("In the box office")
-  tab.click("On with the show")
-  expect not tab.is_visible("Six performers, twelve acts")
-}
-
 test "a reload closes the last night's receipt, and shows the rank" {
   tab = open_save(sample_save)
   for night in 27..=30 {

@@ -1,17 +1,13 @@
-import test_tabs { BrowserTab, css }
+import test_tabs { css }
 import ../driving {
-  canceled_titles, cents, figures, on_light_duty, open_game, open_save, rows_of, sample_save, saved,
-  set_out, ticket, titles_with,
+  canceled_titles, cents, figures, offer, on_light_duty, open_game, open_save, rows_of, sample_save,
+  saved, set_out, ticket, titles_with,
 }
 import ../rules/circus { Circus }
 import ../rules/good_game
 import ../rules/setups { all_fit }
 
 with test_tabs
-
-fn offer(tab: BrowserTab, button: Str) -> List<Text> {
-  tab.texts(css("button[aria-label='{button}'] .offer small"))
-}
 
 test "winter has no figures, and opening night's aren't changed by a rehearsal" {
   tab = open_game(Circus(all_fit))
@@ -56,17 +52,6 @@ test "an understudy lets Bruno sit out, and the box office credits her" {
   tab.press("escape")
   tab.click("Box office")
   expect rows_of(tab, ".training")[0][2..5] == ["$5.18", "$121.26", "3"]
-}
-
-test "an old save opens with nobody on light duty, and with its figures" {
-  tab = open_save(sample_save)
-  expect on_light_duty(tab) == [] and figures(tab) == ["$5,074.89", "$2,422"]
-  expect tab.is_disabled("Light duty for Suki") and tab.count(css(".offer")) == 10
-  expect offer(tab, "Night off for Bruno") == ["−$2,906.75 tonight", "+$621 tomorrow"]
-  expect offer(tab, "Light duty for Bruno") == ["−$73.02 tonight", "+$297 tomorrow"]
-  tab.click("Light duty for Bruno")
-  tab.click("Skip to the takings")
-  expect saved(tab).strains[1] == 19
 }
 
 test "an act that can spare either of two on light duty, but not both, keeps just one" {

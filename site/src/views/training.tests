@@ -1,10 +1,85 @@
-import test_tabs { BrowserTab, css, open_tab }
-import ../driving { open_game, open_save, sample_save, set_out }
+import test_tabs { BrowserTab, css, open_tab, role, wait }
+import ../driving { open_game, open_save, rows_of, sample_save, set_out }
+import ../rules/circus { Circus }
 import ../rules/good_game
 import ../rules/payoff { payoffs }
-import ../rules/setups { after_opening_night }
+import ../rules/setups { after_opening_night, all_fit, bruno_unwell, rest }
 
 with test_tabs
+
+fn training_rows(tab: BrowserTab) -> List<Text> {
+  rows_of(tab, ".training").map(row => row.join("|"))
+}
+
+test "a spare understudy adds to the lessons' cost, and takes nothing from the one who went on" {
+  tab = open_game(after_opening_night([(:mabel, :strength), (:odile, :strength)]))
+  tab.click("Box office")
+  expect tab.texts(css(".training-totals div")) == ["Lessons cost $300", "Lessons earned $128.19"]
+  expect training_rows(tab) == [
+    "Mabel, 1st star in strength|$150|$6.93|$121.26|3|−$21.81|Not paid off",
+    "Odile, 1st star in strength|$150|$0.00|$0.00|0|−$150.00|Not paid off",
+  ]
+}
+
+fn tour_without_bruno(edit circus: Circus) {
+  circus.set_out()
+  for _ in 0..6 {
+    rest(edit circus, [:bruno])
+    _ = circus.perform()
+  }
+}
+
+test "a star that's bought after a tour has its own row, and leaves the first star's alone" {
+  // Mabel's first star earns $727.41, which is more than the $600 that both cost.
+  var circus = Circus(bruno_unwell)
+  circus.teach(:mabel, :strength)
+  tour_without_bruno(edit circus)
+  tab = open_game(circus)
+  tab.click("Box office")
+  [first] = training_rows(tab) else panic("there's one lesson")
+  expect first.ends_with("|$577.41|Paid off on tour 1")
+  tab.click("Lessons")
+  tab.click("Teach Mabel strength for $450")
+  tab.click("Box office")
+  expect training_rows(tab)
+    == [first, "Mabel, 2nd star in strength|$450|$0.00|$0.00|0|−$450.00|Not toured yet"]
+  set_out(tab)
+  tab.click("Box office")
+  expect tab.texts(css(".repayment")) == ["Paid off on tour 1", "Not toured yet"]
+  tab.click("Skip to the takings")
+  tab.press("escape")
+  expect tab.texts(css(".repayment")) == ["Paid off on tour 1", "Not paid off"]
+}
+
+test "a lesson has toured after one show, even if it wasn't called on" {
+  var circus = Circus(all_fit)
+  circus.teach(:mabel, :strength)
+  circus.teach(:pip, :aerial)
+  circus.set_out()
+  expect circus.absent() == []
+  tab = open_game(circus)
+  tab.click("Box office")
+  expect tab.texts(css(".repayment")) == ["Not toured yet", "Not toured yet"]
+  tab.click("Skip to the takings")
+  tab.press("escape")
+  expect training_rows(tab) == [
+    "Mabel, 1st star in strength|$150|$0.00|$0.00|0|−$150.00|Not paid off",
+    "Pip, 1st star in aerial|$150|$0.00|$0.00|0|−$150.00|Not paid off",
+  ]
+}
+
+test "what a lesson earned on each tour can be read with the keyboard" {
+  var circus = Circus(bruno_unwell)
+  circus.teach(:mabel, :strength)
+  tour_without_bruno(edit circus)
+  circus.set_out()
+  tab = open_game(circus)
+  tab.click("Box office")
+  tab.focus(css(".training th:nth-child(6) button"))
+  tab.press("tab")
+  wait(1s)
+  expect tab.texts(role(:tooltip)) == ["Tour 1: $727.41, Tour 2: $0.00"]
+}
 
 test "on a phone, a row has its name, verdict and profit, and unfolds to show the rest" {
   tab = open_game(after_opening_night([(:mabel, :strength), (:mabel, :strength)]))

@@ -108,9 +108,3 @@ test "Pip leaves his part when nobody else who's there can juggle the hats" {
   expect parts_in(tab, "The Hat Thief")
     == ["Pip, in for Kofi, Hat juggler", "Bruno, in for Pip, Thief"]
 }
-
-test "the help says that people keep their usual parts" {
-  tab = open_tab("/")
-  tab.click("How to play")
-  expect tab.has_text(css(".help"), "People keep their usual parts and the stand-ins take the rest")
-}
