@@ -13,7 +13,7 @@ import ./rules/show { Show }
 import ./rules/troupe { Troupe }
 import ./words { money }
 
-test "an old save's nights took what they took" {
+test "the sample save's nights took what they took" {
   circus = json.decode<Circus>(sample_save)
   expect circus.nights().map(night => night.show.takings()) == [
     356_70, 560_00, 269_70, 388_62, 244_90, 700_90,
@@ -24,7 +24,7 @@ test "an old save's nights took what they took" {
   ]
 }
 
-test "an old save's lessons share what it took beyond the first day's troupe" {
+test "the sample save's lessons share what it took beyond the first day's troupe" {
   circus = json.decode<Circus>(sample_save)
   expect circus.tours.sum(tour => tour.evenings.sum(it => Show(Troupe(), tour.bill, it).takings()))
     == 10_122_02
@@ -34,7 +34,7 @@ test "an old save's lessons share what it took beyond the first day's troupe" {
   expect credits.get(Lesson { who: :pip, skill: :strength, star: 1 })?.earned() == some(0)
 }
 
-test "an old save's lessons have each earned what they had before people kept their usual parts" {
+test "the sample save's lessons earn what they did before people kept their usual parts" {
   expect payoffs(json.decode<Circus>(sample_save))
       .map(it => (it.credit.drawn, it.credit.refunds_saved))
     == [
@@ -47,7 +47,7 @@ test "the same seed and the same moves still make the same game" {
   expect json.decode<Circus>(sample_save) == good_game.after_nights(26)
 }
 
-test "an old save opens where it was left, with its ledger" with test_tabs {
+test "the sample save opens where it was left, with its ledger" with test_tabs {
   tab = open_save(sample_save)
   expect standing(tab) == ["$14,506.35", "84", "$33,556.35"]
   expect tab.texts(css(".itinerary hgroup :is(h2, p)"))
@@ -83,7 +83,7 @@ test "an old save opens where it was left, with its ledger" with test_tabs {
   }
 }
 
-test "an old save opens with nobody on light duty, and with its figures" with test_tabs {
+test "the sample save opens with nobody on light duty, and with its figures" with test_tabs {
   tab = open_save(sample_save)
   expect on_light_duty(tab) == [] and figures(tab) == ["$5,074.89", "$2,422"]
   expect tab.is_disabled("Light duty for Suki") and tab.count(css(".offer")) == 10

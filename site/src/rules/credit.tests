@@ -166,13 +166,13 @@ test "any night's credits are what a plain count makes them, within a cent for e
   check_against_plain_dues(troupe, bill, evening)
 }
 
-test "so are the credits for every night of a good game" {
+test "on every night of a good game, the credits are what a plain count makes them" {
   for tour in good_game.after_nights(30).tours {
     for evening in tour.evenings { check_against_plain_dues(tour.troupe, tour.bill, evening) }
   }
 }
 
-test "and for its grandest nights, with any one or two on light duty" {
+test "a grand night's credits match a plain count, with any one or two on light duty" {
   tour = good_game.after_nights(30).tours[each(3, 4)]
   for first in Performer.all {
     for second in Performer.all[Int(first)..] {

@@ -106,7 +106,7 @@ test "each choice does what it offered, and the night takes what was shown" (
   perform_as_shown(edit circus)
 }
 
-test "so does every night of a good game" {
+test "every night of a good game takes what was shown, and has the right figure for tomorrow" {
   var circus = Circus(bruno_unwell)
   while circus.is_winter() {
     good_game.prepare(edit circus)

@@ -152,7 +152,7 @@ test "any show's parts are what a plain search makes them, and change none of it
   check_parts(troupe, bill, evening)
 }
 
-test "so are a well-trained troupe's, with anybody off, on light duty or both" {
+test "a well-trained troupe's parts match a plain search, with anybody off or on light duty" {
   tour = each(good_game.after_nights(30), good_game.with_most_lessons()).tours[4]
   for off in Performer.all {
     for on_light_duty in Performer.all {

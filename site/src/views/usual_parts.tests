@@ -67,7 +67,7 @@ test "in rehearsal, the understudy takes Bruno's part until he's called back" {
   expect is_drawn_throwing(tab, :bruno)
 }
 
-test "so she does when he's on light duty, after a reload too" {
+test "the understudy takes Bruno's part when he's on light duty, after a reload too" {
   tab = open_game(with_odile_clowning())
   set_out(tab)
   tab.click("Light duty for Bruno")
