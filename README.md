@@ -75,7 +75,8 @@ lasts for that night.
 - **Light duty** is for two people at most. They're still available, but go on only where they're needed.
   Their strain is halved, rounding down but never below four, before their parts add to it.
 
-**Two figures** help you to choose, and each button that can be pressed shows how it would change them.
+**Two figures** help you to choose, and each button that can be pressed shows how it would change them,
+or "±$0" if it wouldn't.
 
 - Tonight's takings are to the cent, as things stand.
 - Tomorrow's expected takings are the next town's, averaged over every set of people who could wake up
@@ -191,8 +192,8 @@ and loading a save, which replace it whole.
 
 These are proved about **winter quarters.**
 
-- A lesson, a piece of apparatus or a place on the bill can be had just when it's winter, the rules above
-  allow it, and the cash is there. A lesson adds one star, and each purchase costs just its price.
+- A lesson, a piece of apparatus or an act that you don't have yet can be had just when the rules above
+  allow it and the cash is there. A lesson adds one star, and each purchase costs just its price.
 - No move takes away a star or a piece of apparatus. None leaves an act on the bill twice, without its
   apparatus, or newly beyond the full company. A move that's refused changes nothing.
 - The twelve shares add up to the ticket, and each is within a cent of its proportion.

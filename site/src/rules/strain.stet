@@ -10,7 +10,10 @@ pub type Strains = [Strain; 6]
 const rested_strain = 4
 const strain_per_role = 2
 
+// Everybody's strain after a winter.
 pub const rested: Strains = [rested_strain; 6]
+
+claim every strain in rested { strain == 4 }
 
 // Every role adds strain. Light duty halves what there was, and a night off takes it all away.
 pub fn strain_after(before: Strain, duty: Duty, roles: Size) -> Strain {
